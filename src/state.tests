@@ -1,0 +1,42 @@
+// These tests break each rule in `State.rules` on purpose. The routes never do, so nothing else
+// would notice if a rule were weakened or removed.
+
+fn plan_by(planner: Str) -> Plan {
+  Plan { planner, name: "Shuttle", terms: Terms { max_stops: 2, max_route_minutes: 10 } }
+}
+
+// Pat has the plan "p".
+fn sample_state() -> State {
+  var state = State {}
+  state.plans.insert("p", plan_by("pat"))
+  state
+}
+
+fn is_allowed(before: State, user_id: Str, make_edit: fn(edit State)) -> Bool {
+  var after = copy before, tx = saved_state.fake_tx(user_id, Moment.epoch())
+  make_edit(edit after)
+  saved_state.run_rules(before, after, edit tx)
+  tx.broken_rule is none
+}
+
+fn State.edit_plan(edit self, change: fn(edit Plan)) { expect @plans.update("p", change) }
+
+test "only its planner can add or remove a plan" {
+  user = each("pat", "bo")
+  expect is_allowed(sample_state(), user, state => state.plans.remove("p")) == (user == "pat")
+  expect is_allowed(sample_state(), user, state => state.plans.insert("q", plan_by("pat")))
+    == (user == "pat")
+}
+
+test "a plan's planner and terms never change" {
+  before = sample_state()
+  expect not is_allowed(before, "pat", state => state.edit_plan(plan => plan.planner = "bo"))
+  expect not is_allowed(before, "pat", state => state.edit_plan(plan => plan.terms.max_stops = 3))
+}
+
+test "a removed member's plans are deleted, and nobody else's are" {
+  var state = sample_state(), tx = saved_state.fake_tx("pat", Moment.epoch())
+  state.plans.insert("q", plan_by("bo"))
+  state.remove_member(edit tx, "pat")
+  expect state.plans.all().keys() == ["q"]
+}
