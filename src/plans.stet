@@ -1,21 +1,65 @@
 // The routes that create and show plans.
 import codec
+import error
 import json { Json }
 import server/http { Created, Reply, Request, Response, SignedIn }
 import server/verbs { Verbs }
+import ./access
 import ./state { database, Plan, PlanName }
+import ./street_map { MapError, NamedMap }
 import ./terms { Terms }
 
-pub fn add_routes(edit router: http.Router<Text>) { router.write("POST /plans", create) }
+pub fn add_routes(edit router: http.Router<Text>) {
+  router.read("GET /plans", list)
+  router.read("GET /plans/:id", show)
 
-data NewPlan is Json { name: PlanName, terms: Terms }
+  // The largest map that the types allow is about 15 MB of JSON.
+  router.with(http.Options { max_body: 20_000_000, cpu: 2s }, group => {
+    group.write("POST /plans", create)
+    group.read("GET /plans/:id/map", show_map)
+  })
+}
+
 data PlanView is Json { id: Text, name: Text, terms: Terms }
 
+fn view(id: Str, plan: Plan) -> PlanView { PlanView { id, name: plan.name, terms: plan.terms } }
+
+data PlanList is Json { plans: List<PlanView> }
+
+fn list(caller: SignedIn<Text>, request: Request) -> PlanList {
+  database.read(request, state => {
+    rows = state.plans.all_with_key(it => it.planner, caller.id).to_list()
+    PlanList { plans: rows.map(((id, plan)) => view(id, plan)) }
+  })
+}
+
+fn show(_: SignedIn<Text>, id: Str) -> PlanView { view(id, access.plan(database.state(), id)) }
+
+fn show_map(_: SignedIn<Text>, request: Request, id: Str) -> Response {
+  map = access.plan(database.state(), id).map
+  request.compute(() => http.json_of(200, map.named()))
+}
+
+data NewPlan is Json { name: PlanName, terms: Terms, map: NamedMap }
+
 fn create(caller: SignedIn<Text>, request: Request, new: NewPlan) -> Response {
+  map = request.compute(() => Frozen.of(new.map.numbered() catch e { fail bad_map(e) }))
+
   // The id is also the riders' invitation, so it mustn't be guessable.
   id = codec.hex(Random.bytes(16))
   database.write(request, caller, (state, tx) => {
-    state.plans.insert(id, Plan { planner: tx.user_id, name: new.name, terms: new.terms })
-    Created(PlanView { id, name: new.name, terms: new.terms }).respond()
+    plan = Plan { planner: tx.user_id, name: new.name, terms: new.terms, map }
+    state.plans.insert(id, plan)
+    Created(view(id, plan)).respond()
   })
+}
+
+fn bad_map(problem: MapError) -> error.Error {
+  reason: error.Sentence = match problem {
+    :unknown_workplace => "the workplace isn't the end of any street"
+    :unknown_stop(index) => "possible_stops[{index}] isn't the end of any street"
+    :repeated_stop(index) => "possible_stops[{index}] is listed twice"
+  }
+
+  error.bad_request(reason, code: "bad_map")
 }

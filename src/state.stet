@@ -1,11 +1,12 @@
 // The stored data, and the rules that every change to it follows.
 import server/saved_state { Tx }
 import server/store
+import ./street_map { StreetMap }
 import ./terms { Terms }
 
 pub type PlanName = Text where 1 <= it.size <= 200
 
-pub data Plan { planner: Text, name: PlanName, terms: Terms }
+pub data Plan { planner: Text, name: PlanName, terms: Terms, map: Frozen<StreetMap> }
 
 pub data PlanIndexes { planner: store.Index<Text> }
 
@@ -42,11 +43,12 @@ pub State is saved_state.Stored {
 
     terms_are_fixed = plans.all_changes(before.plans, (_, old_plan, new_plan) => {
       match (old_plan, new_plan) {
-        (some(was), some(now)) => was.planner == now.planner and was.terms == now.terms
+        (some(was), some(now)) =>
+          was.planner == now.planner and was.terms == now.terms and was.map == now.map
         _ => true
       }
     })
 
-    tx.guard_rule("a plan's planner and terms never change", terms_are_fixed)
+    tx.guard_rule("a plan's planner, terms and map never change", terms_are_fixed)
   }
 }

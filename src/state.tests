@@ -1,8 +1,10 @@
 // These tests break each rule in `State.rules` on purpose. The routes never do, so nothing else
 // would notice if a rule were weakened or removed.
+import ./samples { town }
 
 fn plan_by(planner: Str) -> Plan {
-  Plan { planner, name: "Shuttle", terms: Terms { max_stops: 2, max_route_minutes: 10 } }
+  terms = Terms { max_stops: 2, max_route_minutes: 10 }
+  Plan { planner, name: "Shuttle", terms, map: Frozen.of(town()) }
 }
 
 // Pat has the plan "p".
@@ -28,10 +30,13 @@ test "only its planner can add or remove a plan" {
     == (user == "pat")
 }
 
-test "a plan's planner and terms never change" {
+test "a plan's planner, terms and map never change" {
   before = sample_state()
   expect not is_allowed(before, "pat", state => state.edit_plan(plan => plan.planner = "bo"))
   expect not is_allowed(before, "pat", state => state.edit_plan(plan => plan.terms.max_stops = 3))
+
+  other_map = Frozen.of(StreetMap { ..town(), workplace: 0 })
+  expect not is_allowed(before, "pat", state => state.edit_plan(plan => plan.map = other_map))
 }
 
 test "a removed member's plans are deleted, and nobody else's are" {

@@ -25,8 +25,15 @@ fn main() {
   login = Login { name: "ann", password: "a long password" }
   token = api.post_json<Joined>("/join", json.encode(login)).token
   api.auth = web.bearer_from_secret(copy token, url)
-  body = `{"name":"Shuttle","terms":{"max_stops":2,"max_route_minutes":10}}`
-  _ = api.post_json<Plan>("/plans", body)
+  body: Text =
+    `{"name":"Shuttle","terms":{"max_stops":2,"max_route_minutes":10},"map":{"workplace":"b",`
+      + `"possible_stops":["a"],"streets":[{"from":"a","to":"b","drive_seconds":60}]}}`
+  plan = api.post_json<Plan>("/plans", body)
+
+  // The plan is really on the disk.
+  _ = exec.stop(server, :kill, 0s)
+  server = start()
+  if api.get_json<Plan>("/plans/{plan.id}") != plan { panic("the plan is lost") }
 
   // On Windows, :term is a kill.
   stopped = exec.stop(server, :term, 10s)
