@@ -1,7 +1,17 @@
 // Who may do what. Handlers get their rows from these functions, and don't test the caller
 // themselves.
 import error
+import server/http { SignedIn }
+import server/private_rows
+import ./home { Home }
 import ./state { Plan, State }
 
 // A plan's id is its invitation, so any member who has the id may read the plan.
 pub fn plan(state: State, id: Str) -> Plan { error.found(state.plans.get(id)) }
+
+pub fn own_home(state: State, caller: SignedIn<Text>, plan_id: Str) -> Home {
+  claim before private_rows.read_as(owner) { owner == caller.id }
+
+  sealed = error.found(state.homes.get((plan_id, caller.id)))
+  sealed.read(private_rows.read_as(caller.id)) else panic("a home is kept under its owner's id")
+}

@@ -8,14 +8,21 @@ import server/auth
 import server/config
 import server/http
 import server/members
+import server/private_rows
 import server/saved_state
+import ./access
 import ./accounts
 import ./plans
+import ./riders
 import ./state { database }
+
+// A saved home can only be opened for its own rider.
+claim never uses private_rows.read_as except [access.own_home]
 
 fn add_routes(edit router: http.Router<Text>) {
   accounts.add_routes(edit router)
   plans.add_routes(edit router)
+  riders.add_routes(edit router)
   router.health("/healthz", () => true)
 }
 

@@ -1,7 +1,12 @@
 // These tests run the real server on a simulated network, disk and clock.
+import json
 import server/access_test { Customer }
 import server/request_search
-import server/scenarios { TestClient, anonymous, as_user, day, kill, start, wait }
+import server/scenarios {
+  Reply, TestClient, anonymous, as_user, becomes_true, checkpoint, day, kill, start, stored_rows,
+  wait,
+}
+import server/two_worlds
 import ./samples { town_json }
 
 fn with_server(scenario: fn()) { scenarios.run(main, scenario) }
@@ -17,6 +22,19 @@ fn log_in(name: Str) -> TestClient {
 
 const town =
   `{"name":"Shuttle","terms":{"max_stops":2,"max_route_minutes":10},"map":` + town_json + "}"
+
+fn create_plan(planner: TestClient) -> Text { planner.post("/plans", town).text_at("id") }
+
+fn give_home(
+  rider: TestClient,
+  plan: Str,
+  corner: Str,
+  max_walk_seconds: Int = 300,
+  avoid_stairs: Bool = false,
+) -> Reply {
+  home = json.object().put("corner", corner).put("max_walk_seconds", max_walk_seconds)
+  rider.put("/plans/{plan}/home", home.put("avoid_stairs", avoid_stairs).finish())
+}
 
 // ## Plans
 
@@ -64,7 +82,74 @@ test "a bad map is refused with the reason" with scenarios {
   })
 }
 
+// ## Homes
+
+test "a rider can give, change and withdraw a home, and the planner sees only a count"
+    with scenarios {
+  with_server(() => {
+    (pat, ann) = (sign_up("pat"), sign_up("ann"))
+    id = create_plan(pat)
+    expect give_home(ann, id, "hill").status() == 204
+    expect give_home(ann, id, "mews", 90, true).status() == 204
+    expect ann.get("/plans/{id}/home").json_at("")
+      == `{"corner":"mews","max_walk_seconds":90,"avoid_stairs":true}`
+    expect pat.get("/plans/{id}").int_at("riders") == 1
+    expect pat.get("/plans/{id}/home").status() == 404
+    expect pat.delete("/plans/{id}/home").status() == 404
+
+    expect ann.delete("/plans/{id}/home").status() == 204
+    expect ann.get("/plans/{id}/home").status() == 404
+    expect pat.get("/plans/{id}").int_at("riders") == 0
+  })
+}
+
+test "a bad home is refused, and no corner reaches the log" with scenarios {
+  with_server(() => {
+    (id, ann, since) = (create_plan(sign_up("pat")), sign_up("ann"), checkpoint())
+    expect give_home(ann, id, "olympus").text_at("error") == "unknown_corner"
+    expect give_home(ann, id, "mews", -1).text_at("field") == "max_walk_seconds"
+    expect ann.put("/plans/{id}/home", `{"corner":"mews","max_walk_seconds":5}`).status() == 400
+    expect give_home(ann, "other", "mews").status() == 404
+    expect give_home(ann, id, "mews").status() == 204
+
+    wait(10s)
+    expect since.was_logged("/plans/:id/home")
+    for secret in ["olympus", "mews", id[..]] { expect since.places_reached(secret).is_empty() }
+  })
+}
+
+// This runs in two worlds. The planner, another rider and a guest then try every route, and it
+// fails if they're sent anything different.
+test "nobody else can tell where Ann lives" with scenarios {
+  two_worlds.run(with_server, worlds => {
+    (pat, ann, bo) = (sign_up("pat"), sign_up("ann"), sign_up("bo"))
+    id = create_plan(pat)
+    expect give_home(bo, id, "hill").status() == 204
+    _ = worlds.secretly_either(
+      owner: ann,
+      outsiders: [pat, bo, anonymous()],
+      () => give_home(ann, id, "hill", 60),
+      () => give_home(ann, id, "quay", 900, true),
+    )
+  })
+}
+
 // ## Accounts
+
+test "leaving deletes a rider's homes, and a planner's plans with the homes in them"
+    with scenarios {
+  with_server(() => {
+    (pat, ann, bo) = (sign_up("pat"), sign_up("ann"), sign_up("bo"))
+    id = create_plan(pat)
+    for rider in [ann, bo] { expect give_home(rider, id, "hill").status() == 204 }
+
+    expect ann.delete("/me").status() == 204
+    expect becomes_true(1m, () => stored_rows("homes").size == 1)
+    expect pat.delete("/me").status() == 204
+    expect becomes_true(1m, () => stored_rows("homes").is_empty())
+    expect bo.get("/plans/{id}").status() == 404
+  })
+}
 
 test "an old session needs the password to delete the account" with scenarios {
   with_server(() => {
@@ -79,7 +164,8 @@ test "an old session needs the password to delete the account" with scenarios {
 
 fn set_up_customer(name: Str) -> Customer {
   (owner, spare) = (sign_up(name), log_in(name))
-  expect owner.post("/plans", town.replace("Shuttle", "{name} shuttle")).status() == 201
+  id = owner.post("/plans", town.replace("Shuttle", "{name} shuttle")).text_at("id")
+  expect give_home(owner, id, "hill").status() == 204
   Customer { people: [owner], leavers: [(spare, spare.new_request("POST", "/logout", ""))] }
 }
 
@@ -89,6 +175,7 @@ test "each route keeps customers apart" with scenarios {
     // A plan's id is an invitation, which works for whoever has it.
     :shared_input("GET /plans/:id", "id"),
     :shared_input("GET /plans/:id/map", "id"),
+    :shared_input("PUT /plans/:id/home", "id"),
   ])
 }
 

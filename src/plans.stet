@@ -5,7 +5,7 @@ import json { Json }
 import server/http { Created, Reply, Request, Response, SignedIn }
 import server/verbs { Verbs }
 import ./access
-import ./state { database, Plan, PlanName }
+import ./state { database, Plan, PlanName, State }
 import ./street_map { MapError, NamedMap }
 import ./terms { Terms }
 
@@ -20,20 +20,22 @@ pub fn add_routes(edit router: http.Router<Text>) {
   })
 }
 
-data PlanView is Json { id: Text, name: Text, terms: Terms }
+data PlanView is Json { id: Text, name: Text, terms: Terms, riders: Int }
 
-fn view(id: Str, plan: Plan) -> PlanView { PlanView { id, name: plan.name, terms: plan.terms } }
+fn view(state: State, id: Str) -> PlanView {
+  plan = access.plan(state, id)
+  PlanView { id, name: plan.name, terms: plan.terms, riders: state.homes.count_under(id) }
+}
 
 data PlanList is Json { plans: List<PlanView> }
 
 fn list(caller: SignedIn<Text>, request: Request) -> PlanList {
   database.read(request, state => {
-    rows = state.plans.all_with_key(it => it.planner, caller.id).to_list()
-    PlanList { plans: rows.map(((id, plan)) => view(id, plan)) }
+    PlanList { plans: state.plans_of(caller.id).map(id => view(state, id)) }
   })
 }
 
-fn show(_: SignedIn<Text>, id: Str) -> PlanView { view(id, access.plan(database.state(), id)) }
+fn show(_: SignedIn<Text>, id: Str) -> PlanView { view(database.state(), id) }
 
 fn show_map(_: SignedIn<Text>, request: Request, id: Str) -> Response {
   map = access.plan(database.state(), id).map
@@ -50,7 +52,7 @@ fn create(caller: SignedIn<Text>, request: Request, new: NewPlan) -> Response {
   database.write(request, caller, (state, tx) => {
     plan = Plan { planner: tx.user_id, name: new.name, terms: new.terms, map }
     state.plans.insert(id, plan)
-    Created(view(id, plan)).respond()
+    Created(view(state, id)).respond()
   })
 }
 

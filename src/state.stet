@@ -1,6 +1,8 @@
 // The stored data, and the rules that every change to it follows.
+import server/private_rows { Private }
 import server/saved_state { Tx }
 import server/store
+import ./home { Home }
 import ./street_map { StreetMap }
 import ./terms { Terms }
 
@@ -14,23 +16,51 @@ pub PlanIndexes is store.Indexes<Text, Plan> {
   fn add_keys(edit self, _id: Text, plan: Plan) { @planner.add(plan.planner) }
 }
 
-pub type State { pub plans: store.Table<Text, Plan, store.InMemory, PlanIndexes> = store.Table() }
+// A plan's id, and a rider's.
+pub type HomeKey = (Text, Text)
+
+pub data HomeIndexes { rider: store.Index<Text> }
+
+pub HomeIndexes is store.Indexes<HomeKey, Private<Home>> {
+  fn add_keys(edit self, key: HomeKey, _home: Private<Home>) { @rider.add(key.1) }
+}
+
+pub type State {
+  pub plans: store.Table<Text, Plan, store.InMemory, PlanIndexes> = store.Table(),
+
+  // Any module can count, save and remove these, but only access.stet can look inside one.
+  pub homes: store.Table<HomeKey, Private<Home>, store.InMemory, HomeIndexes> = store.Table(),
+}
 
 pub State is store.Tables
 
 pub const database = saved_state.Database<State>.new()
 
-// Deletes a removed member's plans. The library calls it as that member.
-pub fn State.remove_member(edit self, edit tx: Tx, _member_id: Str) {
-  State { plans: _ } = self  // A new table won't compile until it's listed here.
-  for id in @plans.all_with_key(it => it.planner, tx.user_id).keys() { @plans.remove(id) }
+pub fn State.plans_of(self, planner: Str) -> List<Text> {
+  @plans.all_with_key(it => it.planner, planner).keys()
+}
+
+pub fn State.remove_plan(edit self, id: Str) {
+  @plans.remove(id)
+  _ = @homes.remove_range(:under(id))
+}
+
+// Deletes some of a removed member's data, and returns whether there may be more. It takes one plan
+// at a time, since each may have thousands of homes.
+pub fn State.remove_member(edit self, edit tx: Tx, _member_id: Str) -> Bool {
+  State { plans: _, homes: _ } = self  // A new table won't compile until it's listed here.
+  for key in @homes.all_with_key(it => it.rider, tx.user_id).keys() { @homes.remove(key) }
+
+  ids = @plans_of(tx.user_id)
+  @remove_plan(ids.first() else return false)
+  true
 }
 
 pub State is saved_state.Stored {
   keeps_members = true
 
   fn rules(before: State, after: State, edit tx: Tx) {
-    State { plans } = after  // A new table won't compile until it's listed here.
+    State { plans, homes } = after  // A new table won't compile until it's listed here.
 
     only_own_plans = plans.all_changes(before.plans, (_, old_plan, new_plan) => {
       match (old_plan, new_plan) {
@@ -50,5 +80,23 @@ pub State is saved_state.Stored {
     })
 
     tx.guard_rule("a plan's planner, terms and map never change", terms_are_fixed)
+
+    only_own_homes = homes.all_changes(before.homes, ((plan_id, rider), _, new_home) => {
+      match new_home {
+        some(home) => rider == tx.user_id and home.owner == rider
+        none => rider == tx.user_id or not plans.has(plan_id)
+      }
+    })
+
+    tx.guard_rule("only its rider can change a home, while its plan exists", only_own_homes)
+
+    homes_have_plans = homes.all_changes(before.homes, ((plan_id, _), _, new_home) => {
+      new_home is none or plans.has(plan_id)
+    })
+      and plans.all_changes(before.plans, (id, _, plan) => {
+        plan is not none or homes.count_under(id) == 0
+      })
+
+    tx.guard_rule("no home is kept without its plan", homes_have_plans)
   }
 }

@@ -7,10 +7,15 @@ fn plan_by(planner: Str) -> Plan {
   Plan { planner, name: "Shuttle", terms, map: Frozen.of(town()) }
 }
 
-// Pat has the plan "p".
+fn sealed_home(owner: Str, corner: Size = 0) -> Private<Home> {
+  Private(owner, Home { corner, max_walk_seconds: 60, avoid_stairs: false })
+}
+
+// Pat has the plan "p", and Ann has given it her home.
 fn sample_state() -> State {
   var state = State {}
   state.plans.insert("p", plan_by("pat"))
+  state.homes.insert(("p", "ann"), sealed_home("ann"))
   state
 }
 
@@ -25,7 +30,7 @@ fn State.edit_plan(edit self, change: fn(edit Plan)) { expect @plans.update("p",
 
 test "only its planner can add or remove a plan" {
   user = each("pat", "bo")
-  expect is_allowed(sample_state(), user, state => state.plans.remove("p")) == (user == "pat")
+  expect is_allowed(sample_state(), user, state => state.remove_plan("p")) == (user == "pat")
   expect is_allowed(sample_state(), user, state => state.plans.insert("q", plan_by("pat")))
     == (user == "pat")
 }
@@ -39,9 +44,27 @@ test "a plan's planner, terms and map never change" {
   expect not is_allowed(before, "pat", state => state.edit_plan(plan => plan.map = other_map))
 }
 
-test "a removed member's plans are deleted, and nobody else's are" {
+test "only its rider can change a home" {
+  (before, user) = (sample_state(), each("ann", "pat", "bo", ""))
+  key: HomeKey = ("p", "ann")
+  expect is_allowed(before, user, state => state.homes.remove(key)) == (user == "ann")
+  expect is_allowed(before, user, state => state.homes.put(key, sealed_home("ann", 1)))
+    == (user == "ann")
+  expect not is_allowed(before, user, state => state.homes.put(key, sealed_home("pat")))
+}
+
+test "no home is kept without its plan" {
+  before = sample_state()
+  expect not is_allowed(before, "pat", state => state.plans.remove("p"))
+  expect not is_allowed(before, "ann", state => state.homes.put(("q", "ann"), sealed_home("ann")))
+}
+
+test "a removed member's plans and homes are deleted, and nobody else's are" {
   var state = sample_state(), tx = saved_state.fake_tx("pat", Moment.epoch())
+  state.plans.insert("p2", plan_by("pat"))
   state.plans.insert("q", plan_by("bo"))
-  state.remove_member(edit tx, "pat")
-  expect state.plans.all().keys() == ["q"]
+  for rider in ["ann", "pat"] { state.homes.insert(("q", rider), sealed_home(rider)) }
+
+  while state.remove_member(edit tx, "pat") {}
+  expect state.plans.all().keys() == ["q"] and state.homes.all().keys() == [("q", "ann")]
 }
