@@ -1,6 +1,8 @@
 // Maps that several files' tests share.
 import json
-import ./street_map { NamedMap, StreetMap }
+import random
+import ./home { Home }
+import ./street_map { Corner, CornerName, NamedMap, Street, StreetMap }
 
 // The thick streets are roads, with their driving times. The others are paths, with their walking
 // times. All are in seconds.
@@ -21,3 +23,34 @@ pub const town_json = `{"workplace":"work","possible_stops":["oak","elm","pier"]
   + `{"from":"quay","to":"pier","walk_seconds":50}]}`
 
 pub fn town() -> StreetMap { json.decode<NamedMap>(town_json).numbered() }
+
+pub fn in_town(name: Str) -> Corner { town().corners.find(name) else panic("no such corner") }
+
+// ## Random maps
+// These are small and crowded, with short times, so that ties, loops, parallel streets and corners
+// that are cut off are all common.
+
+pub const corner_count = 10
+
+// Corner 0 is the workplace, and corners 0 to 6 are the possible stops.
+pub fn random_map(edit rng: random.Rng) -> StreetMap {
+  streets = List.filled_by(8 + rng.below(20), _ => Street {
+    from: rng.below(corner_count),
+    to: rng.below(corner_count),
+    walk_seconds: if rng.below(4) == 0 { none } else { 1 + rng.below(9) },
+    drive_seconds: if rng.below(4) == 0 { none } else { 10 + 10 * rng.below(6) },
+    stairs: rng.below(3) == 0,
+    one_way: rng.below(3) == 0,
+  })
+
+  corners = List.filled_by(corner_count, corner => CornerName("c{corner}"))
+  StreetMap { corners, streets, possible_stops: [0, 1, 2, 3, 4, 5, 6], workplace: 0 }
+}
+
+pub fn random_homes(edit rng: random.Rng) -> List<Home> {
+  List.filled_by(rng.below(40), _ => Home {
+    corner: rng.below(corner_count),
+    max_walk_seconds: rng.below(10),
+    avoid_stairs: rng.below(3) == 0,
+  })
+}

@@ -1,0 +1,131 @@
+// Who can walk to which stop, and how.
+import bitset { BitSet }
+import graph
+import ./home { Home }
+import ./street_map { Corner, StreetMap }
+
+// The streets that one kind of rider can walk. The lists go by the network's edge numbers.
+type Paths { network: graph.Network, seconds: List<u32>, streets: List<Size> }
+
+fn Paths.of(map: StreetMap, avoid_stairs: Bool) -> Paths {
+  var ends = List<(Int, Int)>(), seconds = List<u32>(), streets = List<Size>()
+  for index, street in map.streets {
+    if street.stairs and avoid_stairs { continue }
+    seconds.push(u32(street.walk_seconds else continue))
+    ends.push((street.from, street.to))
+    streets.push(index)
+  }
+
+  network = graph.Network.undirected(map.corners.size, ends) else panic("streets end at corners")
+  Paths { network, seconds, streets }
+}
+
+fn Paths.search(self, starts: [Corner]) -> graph.ShortestPaths {
+  // allow(slow-guard): there are only a few starts.
+  @network.shortest_paths(starts.map(start => Int(start)), @seconds)
+}
+
+pub type Footpaths { all: Paths, step_free: Paths }
+
+pub fn Footpaths.of(map: StreetMap) -> Footpaths {
+  Footpaths {
+    all: Paths.of(map, avoid_stairs: false),
+    step_free: Paths.of(map, avoid_stairs: true),
+  }
+}
+
+// The quickest way from every corner to the nearest of some stops.
+pub type Directions {
+  footpaths: read Footpaths,
+  all: graph.ShortestPaths,
+  step_free: graph.ShortestPaths,
+}
+
+// A street takes as long to walk in either direction, so this searches outward from the stops.
+pub fn Footpaths.toward(self, stops: [Corner]) -> Directions {
+  Directions { footpaths: self, all: @all.search(stops), step_free: @step_free.search(stops) }
+}
+
+fn Directions.is_in_reach(self, home: Home) -> Bool {
+  search = if home.avoid_stairs { @step_free } else { @all }
+  search.cost(home.corner) is some(seconds) and seconds <= home.max_walk_seconds
+}
+
+// Returns positions in `homes`.
+pub fn Directions.riders_in_reach(self, homes: [Home]) -> BitSet {
+  var riders = BitSet.new()
+  for rider, home in homes {
+    if @is_in_reach(home) { riders.add(rider) }
+  }
+
+  riders
+}
+
+// The streets to take from a home to its nearest stop, or none if that's out of reach.
+fn Directions.streets_from(self, home: Home) -> List<Size>? {
+  if not @is_in_reach(home) { return none }
+  search = if home.avoid_stairs { @step_free } else { @all }
+  paths = if home.avoid_stairs { @footpaths.step_free } else { @footpaths.all }
+  path = search.path(home.corner) else panic("a corner that's in reach has a path")
+  path.edges.reversed().map(edge => paths.streets[edge])
+}
+
+// `streets[i]` is the position in the map of the street from `corners[i]` to `corners[i + 1]`.
+pub data Walk { corners: List<Corner>, streets: List<Size>, seconds: Int }
+
+pub fn Walk.stop(self) -> Corner { @corners[@corners.size - 1] }
+
+// Returns the quickest walk to one of `stops`, or none if the rider isn't served. `directions` has
+// to lead to those stops. It only proposes the streets, which are then checked against the map.
+pub fn walk_to_stop(map: StreetMap, stops: [Corner], directions: Directions, home: Home) -> Walk? {
+  claim if result is some(walk) { serves(map, stops, home, walk) }
+
+  walk = follow(map, home, try directions.streets_from(home))
+  if walk.seconds > home.max_walk_seconds { panic("the directions are over the rider's limit") }
+  if not stops.has(walk.stop()) { panic("the directions don't end at a stop") }
+  walk
+}
+
+fn follow(map: StreetMap, home: Home, streets: [Size]) -> Walk {
+  claim is_usable(map, home, result)
+
+  var corners: List<Corner> = [home.corner], seconds = 0
+  for index in streets {
+    (street, here) = (map.streets[index], corners[corners.size - 1])
+    if here != street.from and here != street.to { panic("the directions have a gap") }
+    if street.stairs and home.avoid_stairs { panic("the directions have stairs") }
+    seconds += street.walk_seconds else panic("the directions have a street that can't be walked")
+    corners.push(if here == street.from { street.to } else { street.from })
+  }
+
+  Walk { corners, streets: copy streets, seconds }
+}
+
+// ## What it means to be served
+// "A usable path reaches a chosen stop within their own limit."
+
+pub spec fn serves(map: StreetMap, stops: [Corner], home: Home, walk: Walk) -> Bool {
+  is_usable(map, home, walk)
+    and stops.has(walk.corners[walk.streets.size])
+    and walk.seconds <= home.max_walk_seconds
+}
+
+spec fn is_usable(map: StreetMap, home: Home, walk: Walk) -> Bool {
+  walk.corners.size == walk.streets.size + 1
+    and walk.corners[0] == home.corner
+    and walk.seconds == walk.streets.sum(index => seconds_along(map, index))
+    and every i in 0..walk.streets.size {
+      can_take(map, home, walk.streets[i], walk.corners[i], walk.corners[i + 1])
+    }
+}
+
+spec fn can_take(map: StreetMap, home: Home, index: Int, from: Int, to: Int) -> Bool {
+  map.streets.get(index) is some(street)
+    and ((street.from == from and street.to == to) or (street.from == to and street.to == from))
+    and street.walk_seconds is not none
+    and not (street.stairs and home.avoid_stairs)
+}
+
+spec fn seconds_along(map: StreetMap, index: Int) -> Int {
+  map.streets.get(index)?.walk_seconds else 0
+}
