@@ -76,9 +76,12 @@ test "whoever has a plan's id can read its terms and map, but only its planner l
 
 test "a bad map is refused with the reason" with scenarios {
   with_server(() => {
-    refusal = sign_up("pat").post("/plans", town.replace(`"pier"]`, `"mars"]`))
+    pat = sign_up("pat")
+    refusal = pat.post("/plans", town.replace(`"pier"]`, `"mars"]`))
     expect refusal.status() == 400
     expect refusal.text_at("message") == "possible_stops[2] isn't the end of any street"
+    expect pat.post("/plans", town.replace(`"pier"]`, `"hill"]`)).text_at("message")
+      == "no road leads from possible_stops[2] to the workplace"
   })
 }
 

@@ -1,6 +1,7 @@
 // A slow, plain version of the rules, for tests to compare with. It calls none of the real code.
 import ./home { Home }
 import ./street_map { Corner, StreetMap }
+import ./terms { Terms }
 
 data Step { from: Corner, to: Corner, seconds: Int }
 
@@ -32,4 +33,40 @@ pub fn walk_seconds(map: StreetMap, stops: [Corner], home: Home) -> Int? {
 
   walks = stops.filter_map(stop => least_seconds(steps, home.corner, stop))
   walks.filter(seconds => seconds <= home.max_walk_seconds).min()
+}
+
+pub fn drive_seconds(map: StreetMap, from: Corner, to: Corner) -> Int? {
+  var steps = List<Step>()
+  for street in map.streets {
+    seconds = street.drive_seconds else continue
+    steps.push(Step { from: street.from, to: street.to, seconds })
+    if not street.one_way {
+      steps.push(Step { from: street.to, to: street.from, seconds })
+    }
+  }
+
+  least_seconds(steps, from, to)
+}
+
+// How long the shuttle takes to wait at each stop in this order, and then reach the workplace.
+pub fn route_seconds(map: StreetMap, terms: Terms, stops: [Corner]) -> Int? {
+  var total = 0
+  for i, stop in stops {
+    next = stops.get(i + 1) else map.workplace
+    total += terms.seconds_per_stop + try drive_seconds(map, stop, next)
+  }
+
+  total
+}
+
+fn every_order(stops: [Corner]) -> List<List<Corner>> {
+  if stops.is_empty() { return [[]] }
+  stops.flat_map(last => every_order(stops.filter(stop => stop != last)).map(rest => rest + [last]))
+}
+
+// The time of the quickest order of these stops, or none if the terms allow no order.
+pub fn least_allowed_seconds(map: StreetMap, terms: Terms, stops: [Corner]) -> Int? {
+  if stops.size > terms.max_stops { return none }
+  times = every_order(stops).filter_map(order => route_seconds(map, terms, order))
+  times.filter(seconds => seconds <= terms.max_route_minutes * 60).min()
 }

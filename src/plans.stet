@@ -5,8 +5,9 @@ import json { Json }
 import server/http { Created, Reply, Request, Response, SignedIn }
 import server/verbs { Verbs }
 import ./access
+import ./driving
 import ./state { database, Plan, PlanName, State }
-import ./street_map { MapError, NamedMap }
+import ./street_map { MapError, NamedMap, StreetMap }
 import ./terms { Terms }
 
 pub fn add_routes(edit router: http.Router<Text>) {
@@ -45,7 +46,7 @@ fn show_map(_: SignedIn<Text>, request: Request, id: Str) -> Response {
 data NewPlan is Json { name: PlanName, terms: Terms, map: NamedMap }
 
 fn create(caller: SignedIn<Text>, request: Request, new: NewPlan) -> Response {
-  map = request.compute(() => Frozen.of(new.map.numbered() catch e { fail bad_map(e) }))
+  map = request.compute(() => Frozen.of(checked_map(new.map)))
 
   // The id is also the riders' invitation, so it mustn't be guessable.
   id = codec.hex(Random.bytes(16))
@@ -54,6 +55,19 @@ fn create(caller: SignedIn<Text>, request: Request, new: NewPlan) -> Response {
     state.plans.insert(id, plan)
     Created(view(state, id)).respond()
   })
+}
+
+// A plan's map can't be changed later, so a stop that no route could use is refused now.
+fn checked_map(named: NamedMap) -> StreetMap {
+  map = named.numbered() catch e { fail bad_map(e) }
+  if driving.first_stranded_stop(map) is some(stop) {
+    fail error.bad_request(
+      "no road leads from possible_stops[{stop}] to the workplace",
+      code: "bad_map",
+    )
+  }
+
+  map
 }
 
 fn bad_map(problem: MapError) -> error.Error {

@@ -3,6 +3,7 @@ import json
 import random
 import ./home { Home }
 import ./street_map { Corner, CornerName, NamedMap, Street, StreetMap }
+import ./terms { Terms }
 
 // The thick streets are roads, with their driving times. The others are paths, with their walking
 // times. All are in seconds.
@@ -53,4 +54,13 @@ pub fn random_homes(edit rng: random.Rng) -> List<Home> {
     max_walk_seconds: rng.below(10),
     avoid_stairs: rng.below(3) == 0,
   })
+}
+
+pub fn random_terms(edit rng: random.Rng) -> Terms {
+  Terms {
+    max_stops: 1 + rng.below(4),
+    max_route_minutes: 1 + rng.below(4),
+    seconds_per_stop: 10 * rng.below(3),
+    min_riders_per_stop: 2 + rng.below(3),
+  }
 }
