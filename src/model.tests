@@ -70,3 +70,7 @@ pub fn least_allowed_seconds(map: StreetMap, terms: Terms, stops: [Corner]) -> I
   times = every_order(stops).filter_map(order => route_seconds(map, terms, order))
   times.filter(seconds => seconds <= terms.max_route_minutes * 60).min()
 }
+
+pub fn served(map: StreetMap, stops: [Corner], homes: [Home]) -> Int {
+  homes.count(home => walk_seconds(map, stops, home) is not none)
+}

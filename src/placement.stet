@@ -1,0 +1,31 @@
+// Turns a plan's homes into a route and its totals.
+import ./choosing { choose_route, Problem }
+import ./driving { Drives }
+import ./home { Home }
+import ./street_map { Corner, StreetMap }
+import ./terms { Terms }
+import ./walking { Footpaths, walk_to_stop }
+
+// All that the planner learns from the homes. It has no count for each stop and no total of the
+// walks, since with few riders either could describe one person.
+pub data Outcome { stops: List<Corner>, route_seconds: Int, riders: Size, served: Size }
+  where served <= riders
+
+pub fn Outcome.is_within(self, terms: Terms) -> Bool {
+  @stops.size <= terms.max_stops and @route_seconds <= terms.max_route_minutes * 60
+}
+
+pub fn place_stops(map: StreetMap, terms: Terms, homes: [Home]) -> Outcome {
+  claim result.stops.size <= terms.max_stops
+  claim result.route_seconds <= terms.max_route_minutes * 60
+
+  footpaths = Footpaths.of(map)
+  reach = map.possible_stops.map(corner => footpaths.toward([corner]).riders_in_reach(homes))
+  route = choose_route(Problem { drives: Drives.of(map), terms, reach })
+  stops = route.stops.map(stop => map.possible_stops[stop])
+
+  // The search's own count isn't used. A rider counts only once their walk has been checked.
+  directions = footpaths.toward(stops)
+  served = homes.count(home => walk_to_stop(map, stops, directions, home) is not none)
+  Outcome { stops, route_seconds: route.seconds, riders: homes.size, served }
+}

@@ -1,0 +1,53 @@
+import random
+import ./model
+import ./samples { random_homes, random_map, random_terms, town }
+
+data Case { map: StreetMap, terms: Terms, homes: List<Home> }
+
+fn random_case(seed: u64) -> Case {
+  var rng = random.new(seed)
+  Case { map: random_map(edit rng), terms: random_terms(edit rng), homes: random_homes(edit rng) }
+}
+
+fn Case.outcome(self) -> Outcome { place_stops(@map, @terms, @homes) }
+
+fn Case.has_enough_riders(self, stop: Corner) -> Bool {
+  model.served(@map, [stop], @homes) >= @terms.min_riders_per_stop
+}
+
+test "a plan with no riders has no stops" {
+  expect place_stops(town(), Terms { max_stops: 2, max_route_minutes: 10 }, [])
+    == Outcome { stops: [], route_seconds: 0, riders: 0, served: 0 }
+}
+
+test "the route keeps the terms, and its totals are true" (seed: u64) {
+  case = random_case(seed)
+  Outcome { stops, route_seconds, riders, served } = case.outcome()
+  expect riders == case.homes.size and served == model.served(case.map, stops, case.homes)
+  expect model.route_seconds(case.map, case.terms, stops) == route_seconds
+  expect model.least_allowed_seconds(case.map, case.terms, stops) == route_seconds
+  expect Set.of(stops).size == stops.size
+  expect stops.all(stop => case.map.possible_stops.has(stop) and case.has_enough_riders(stop))
+}
+
+test "no added or swapped stop would serve more riders, and every stop is needed" (seed: u64) {
+  case = random_case(seed)
+  Outcome { stops, served, .. } = case.outcome()
+  with_one_dropped = stops.map(dropped => stops.filter(stop => stop != dropped))
+  expect with_one_dropped.all(kept => model.served(case.map, kept, case.homes) < served)
+
+  others =
+    case.map.possible_stops.filter(stop => not stops.has(stop) and case.has_enough_riders(stop))
+  for kept in with_one_dropped + [stops] {
+    for added in others {
+      if model.served(case.map, kept + [added], case.homes) <= served { continue }
+      expect model.least_allowed_seconds(case.map, case.terms, kept + [added]) is none
+    }
+  }
+}
+
+// Homes are kept in the order of their riders' ids, which is the order in which they signed up.
+test "the outcome doesn't depend on which rider has which home" (seed: u64) {
+  case = random_case(seed)
+  expect Case { ..case, homes: case.homes.reversed() }.outcome() == case.outcome()
+}
