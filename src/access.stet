@@ -3,15 +3,34 @@
 import error
 import server/http { SignedIn }
 import server/private_rows
+import server/saved_state { Tx }
 import ./home { Home }
 import ./state { Plan, State }
 
 // A plan's id is its invitation, so any member who has the id may read the plan.
 pub fn plan(state: State, id: Str) -> Plan { error.found(state.plans.get(id)) }
 
+pub fn own_plan(state: State, tx: Tx, id: Str) -> Plan {
+  found = plan(state, id)
+  if found.planner != tx.user_id {
+    fail error.forbidden("only the planner can do that", code: "not_planner")
+  }
+
+  found
+}
+
 pub fn own_home(state: State, caller: SignedIn<Text>, plan_id: Str) -> Home {
   claim before private_rows.read_as(owner) { owner == caller.id }
 
   sealed = error.found(state.homes.get((plan_id, caller.id)))
   sealed.read(private_rows.read_as(caller.id)) else panic("a home is kept under its owner's id")
+}
+
+// All of a plan's homes, without their riders' ids. package.stet lets only closing.stet call this.
+pub fn homes_at_closing(state: State, plan_id: Str) -> List<Home> {
+  require state.plans.get(plan_id)?.stage == :closing
+
+  state.homes.all().under(plan_id).values().map(sealed => {
+    sealed.read(private_rows.read_as(sealed.owner)) else panic("its owner can read it")
+  })
 }

@@ -12,17 +12,20 @@ import server/private_rows
 import server/saved_state
 import ./access
 import ./accounts
+import ./closing
 import ./plans
 import ./riders
 import ./state { database }
 
-// A saved home can only be opened for its own rider.
-claim never uses private_rows.read_as except [access.own_home]
+// A saved home can only be opened for its own rider, or to place the stops once its plan is
+// closing.
+claim never uses private_rows.read_as except [access.own_home, access.homes_at_closing]
 
 fn add_routes(edit router: http.Router<Text>) {
   accounts.add_routes(edit router)
   plans.add_routes(edit router)
   riders.add_routes(edit router)
+  closing.add_routes(edit router)
   router.health("/healthz", () => true)
 }
 

@@ -1,5 +1,6 @@
 // These tests run the real server on a simulated network, disk and clock.
 import json
+import tasks
 import server/access_test { Customer }
 import server/request_search
 import server/scenarios {
@@ -134,6 +135,94 @@ test "nobody else can tell where Ann lives" with scenarios {
       () => give_home(ann, id, "hill", 60),
       () => give_home(ann, id, "quay", 900, true),
     )
+  })
+}
+
+// ## Closing
+
+// Three riders can reach oak, and three can reach elm. Only one can reach pier.
+fn plan_with_riders(planner: TestClient) -> Text {
+  id = create_plan(planner)
+  for i, corner in ["hill", "ramp", "oak", "mews", "mews", "elm", "quay"] {
+    expect give_home(sign_up("rider{i}"), id, corner).status() == 204
+  }
+
+  id
+}
+
+fn closed_plan(client: TestClient, id: Str) -> Reply {
+  expect becomes_true(5m, () => client.get("/plans/{id}").text_at("status") == "closed")
+  client.get("/plans/{id}")
+}
+
+fn close(planner: TestClient, id: Str) -> Reply {
+  expect planner.post("/plans/{id}/close", "").status() == 202
+  closed_plan(planner, id)
+}
+
+test "closing shows the planner a route and totals, and nothing else" with scenarios {
+  with_server(() => {
+    pat = sign_up("pat")
+    id = plan_with_riders(pat)
+    expect close(pat, id).json_at("").replace(id, "ID")
+      == `{"id":"ID","name":"Shuttle","terms":{"max_stops":2,"max_route_minutes":10,`
+        + `"seconds_per_stop":0,"min_riders_per_stop":3},"status":"closed","riders":7,`
+        + `"route":{"stops":["oak","elm"],"seconds":240},"served":6,"unserved":1}`
+  })
+}
+
+test "only the planner closes a plan, and after that nothing changes its outcome" with scenarios {
+  with_server(() => {
+    pat = sign_up("pat")
+    id = plan_with_riders(pat)
+    ann = log_in("rider0")
+    expect ann.post("/plans/{id}/close", "").status() == 403
+    outcome = close(pat, id).json_at("")
+
+    expect pat.post("/plans/{id}/close", "").status() == 409
+    expect give_home(each(pat, ann), id, "quay").status() == 409
+    expect ann.delete("/plans/{id}/home").status() == 204
+    expect pat.get("/plans/{id}").json_at("") == outcome
+  })
+}
+
+test "when homes and two closings race, exactly the accepted homes are counted" with scenarios {
+  with_server(() => {
+    pat = sign_up("pat")
+    (id, riders) = (create_plan(pat), [sign_up("ann"), sign_up("bo"), sign_up("cy")])
+    statuses = simulate(only: [], () => tasks.map_index(5, i => {
+      if i < 3 {
+        give_home(riders[i], id, "hill").status()
+      } else {
+        pat.post("/plans/{id}/close", "").status()
+      }
+    }))
+
+    expect statuses[..3].all(status => status == 204 or status == 409)
+    expect statuses[3..].sorted() == [202, 409]
+    expect closed_plan(pat, id).int_at("riders") == statuses.count(status => status == 204)
+  })
+}
+
+// This runs many times, each with a different crash, power loss or disk fault.
+test "whatever fails, an acknowledged home is counted and a closing is finished" with scenarios {
+  set_time_limit(5m)
+  with_server(() => {
+    (pat, ann) = (sign_up("pat"), sign_up("ann"))
+    id = create_plan(pat)
+    for name in ["bo", "cy"] { expect give_home(sign_up(name), id, "hill").status() == 204 }
+    (given, closing) = simulate(() => {
+      replies = [give_home(ann, id, "hill"), pat.post("/plans/{id}/close", "")]
+      wait(2s)
+      (replies[0], replies[1])
+    })
+
+    // A planner who wasn't told that it's closing asks again.
+    if closing.end is not :status(202) { _ = pat.post("/plans/{id}/close", "") }
+
+    has_home = ann.get("/plans/{id}/home").status() == 200
+    if given.end is :status(204) { expect has_home }
+    expect closed_plan(pat, id).int_at("served") == if has_home { 3 } else { 0 }
   })
 }
 

@@ -6,9 +6,10 @@ import server/http { Created, Reply, Request, Response, SignedIn }
 import server/verbs { Verbs }
 import ./access
 import ./driving
-import ./state { database, Plan, PlanName, State }
+import ./state { database, Plan, PlanName }
 import ./street_map { MapError, NamedMap, StreetMap }
 import ./terms { Terms }
+import ./views { plan_view, PlanView }
 
 pub fn add_routes(edit router: http.Router<Text>) {
   router.read("GET /plans", list)
@@ -21,22 +22,15 @@ pub fn add_routes(edit router: http.Router<Text>) {
   })
 }
 
-data PlanView is Json { id: Text, name: Text, terms: Terms, riders: Int }
-
-fn view(state: State, id: Str) -> PlanView {
-  plan = access.plan(state, id)
-  PlanView { id, name: plan.name, terms: plan.terms, riders: state.homes.count_under(id) }
-}
-
 data PlanList is Json { plans: List<PlanView> }
 
 fn list(caller: SignedIn<Text>, request: Request) -> PlanList {
   database.read(request, state => {
-    PlanList { plans: state.plans_of(caller.id).map(id => view(state, id)) }
+    PlanList { plans: state.plans_of(caller.id).map(id => plan_view(state, id)) }
   })
 }
 
-fn show(_: SignedIn<Text>, id: Str) -> PlanView { view(database.state(), id) }
+fn show(_: SignedIn<Text>, id: Str) -> PlanView { plan_view(database.state(), id) }
 
 fn show_map(_: SignedIn<Text>, request: Request, id: Str) -> Response {
   map = access.plan(database.state(), id).map
@@ -53,7 +47,7 @@ fn create(caller: SignedIn<Text>, request: Request, new: NewPlan) -> Response {
   database.write(request, caller, (state, tx) => {
     plan = Plan { planner: tx.user_id, name: new.name, terms: new.terms, map }
     state.plans.insert(id, plan)
-    Created(view(state, id)).respond()
+    Created(plan_view(state, id)).respond()
   })
 }
 

@@ -22,6 +22,7 @@ data NamedHome is Json { corner: CornerName, max_walk_seconds: WalkLimit, avoid_
 fn give_home(caller: SignedIn<Text>, request: Request, id: Str, given: NamedHome) -> Response {
   database.write(request, caller, (state, tx) => {
     plan = access.plan(state, id)
+    plan.check_open()
     corner = plan.map.corners.find(given.corner)
       else fail error.bad_request("that corner isn't on the map", code: "unknown_corner")
 

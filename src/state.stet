@@ -1,14 +1,31 @@
 // The stored data, and the rules that every change to it follows.
+import error
 import server/private_rows { Private }
 import server/saved_state { Tx }
 import server/store
 import ./home { Home }
+import ./placement { Outcome }
 import ./street_map { StreetMap }
 import ./terms { Terms }
 
 pub type PlanName = Text where 1 <= it.size <= 200
 
-pub data Plan { planner: Text, name: PlanName, terms: Terms, map: Frozen<StreetMap> }
+// A plan that's `closing` takes no more homes, and is waiting for its stops to be placed.
+pub type Stage = open | closing | closed(Outcome)
+
+pub data Plan {
+  planner: Text,
+  name: PlanName,
+  terms: Terms,
+  map: Frozen<StreetMap>,
+  stage: Stage = :open,
+} where if stage is :closed(outcome) { outcome.is_within(terms) } else { true }
+
+pub fn Plan.check_open(self) {
+  if @stage is not :open {
+    fail error.conflict("the plan is no longer open", code: "not_open")
+  }
+}
 
 pub data PlanIndexes { planner: store.Index<Text> }
 
@@ -58,6 +75,7 @@ pub fn State.remove_member(edit self, edit tx: Tx, _member_id: Str) -> Bool {
 
 pub State is saved_state.Stored {
   keeps_members = true
+  keeps_jobs = true
 
   fn rules(before: State, after: State, edit tx: Tx) {
     State { plans, homes } = after  // A new table won't compile until it's listed here.
@@ -81,6 +99,22 @@ pub State is saved_state.Stored {
 
     tx.guard_rule("a plan's planner, terms and map never change", terms_are_fixed)
 
+    closes_once = plans.all_changes(before.plans, (_, old_plan, new_plan) => {
+      match (old_plan?.stage, new_plan?.stage) {
+        (none, some(:open)) | (some(:closing), some(:closed(_))) | (_, none) => true
+        (some(:open), some(:closing)) => old_plan?.planner == tx.user_id
+        (was, now) => was == now
+      }
+    })
+
+    tx.guard_rule("a plan is closed once, by its planner, and its outcome is final", closes_once)
+
+    given_in_time = homes.all_changes(before.homes, ((plan_id, _), _, new_home) => {
+      new_home is none or plans.get(plan_id)?.stage == :open
+    })
+
+    tx.guard_rule("a home can be given only to an open plan", given_in_time)
+
     only_own_homes = homes.all_changes(before.homes, ((plan_id, rider), _, new_home) => {
       match new_home {
         some(home) => rider == tx.user_id and home.owner == rider
@@ -90,13 +124,10 @@ pub State is saved_state.Stored {
 
     tx.guard_rule("only its rider can change a home, while its plan exists", only_own_homes)
 
-    homes_have_plans = homes.all_changes(before.homes, ((plan_id, _), _, new_home) => {
-      new_home is none or plans.has(plan_id)
+    homes_go_too = plans.all_changes(before.plans, (id, _, plan) => {
+      plan is not none or homes.count_under(id) == 0
     })
-      and plans.all_changes(before.plans, (id, _, plan) => {
-        plan is not none or homes.count_under(id) == 0
-      })
 
-    tx.guard_rule("no home is kept without its plan", homes_have_plans)
+    tx.guard_rule("a plan's homes are removed with it", homes_go_too)
   }
 }

@@ -44,6 +44,39 @@ test "a plan's planner, terms and map never change" {
   expect not is_allowed(before, "pat", state => state.edit_plan(plan => plan.map = other_map))
 }
 
+fn closed_with(stops: List<Size>, route_seconds: Int = 0) -> Stage {
+  :closed(Outcome { stops, route_seconds, riders: 1, served: 0 })
+}
+
+fn state_at(stage: Stage) -> State {
+  var state = sample_state()
+  state.edit_plan(plan => plan.stage = stage)
+  state
+}
+
+fn may_move(user_id: Str, from: Stage, to: Stage) -> Bool {
+  is_allowed(state_at(from), user_id, state => state.edit_plan(plan => plan.stage = to))
+}
+
+test "a plan is closed once, by its planner, and its outcome is final" {
+  closed = closed_with([])
+  expect may_move("pat", :open, :closing) and may_move("", :closing, closed)
+  expect not may_move("ann", :open, :closing) and not may_move("pat", :open, closed)
+  expect not may_move("pat", :closing, :open)
+  expect not may_move(each("pat", ""), closed, each(Stage.open, :closing, closed_with([0])))
+}
+
+test "a home can be given only to an open plan, but can always be withdrawn" {
+  before = state_at(each(Stage.closing, closed_with([])))
+  expect not is_allowed(before, "bo", state => state.homes.put(("p", "bo"), sealed_home("bo")))
+  expect not is_allowed(
+    before,
+    "ann",
+    state => state.homes.put(("p", "ann"), sealed_home("ann", 1)),
+  )
+  expect is_allowed(before, "ann", state => state.homes.remove(("p", "ann")))
+}
+
 test "only its rider can change a home" {
   (before, user) = (sample_state(), each("ann", "pat", "bo", ""))
   key: HomeKey = ("p", "ann")

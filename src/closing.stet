@@ -1,0 +1,59 @@
+// Closing a plan. The request only stops new homes from coming in. Placing the stops can take
+// seconds, so it's a job, which is saved in the same change and so survives a restart.
+import cores
+import error
+import tasks
+import server/http { Request, Response, SignedIn }
+import server/jobs
+import server/saved_state { Tx }
+import server/verbs { Verbs }
+import ./access
+import ./placement { Outcome, place_stops }
+import ./state { database, State }
+import ./views
+
+// Each job holds a plan's id, and belongs to its planner.
+data Placements {}
+Placements is jobs.Queue { name = "placements" }
+
+pub fn add_routes(edit router: http.Router<Text>) {
+  router.write("POST /plans/:id/close", close)
+
+  options = jobs.Options {
+    max_concurrent: 2,
+    max_concurrent_per_owner: 1,
+    try_timeout: 15m,
+    limits: tasks.Limits { cpu: :total(10m) },
+  }
+
+  router.background(() => Placements {}.run(database, :exact, place, save, options))
+}
+
+fn close(caller: SignedIn<Text>, request: Request, id: Str) -> Response {
+  database.write(request, caller, (state, tx) => {
+    var plan = access.own_plan(state, tx, id)
+    plan.check_open()
+    plan.stage = :closing
+    state.plans.put(id, plan)
+    Placements {}.add(edit tx, tx.user_id, id)
+    http.json_of(202, views.plan_view(state, id))
+  })
+}
+
+// Returns none if the plan has been deleted.
+fn place(job: jobs.Job<Text>) -> Outcome? {
+  state = database.state()
+  plan = try state.plans.get(job.value)
+  homes = access.homes_at_closing(state, job.value)
+  outcome = cores.compute(() => place_stops(plan.map, plan.terms, homes))
+    else fail error.unavailable("placing the stops was interrupted")
+
+  some(outcome)
+}
+
+fn save(edit state: State, edit _tx: Tx, id: Text, outcome: Outcome?) {
+  // The plan may also have been deleted while its stops were being placed.
+  if outcome is some(placed) {
+    _ = state.plans.update(id, plan => plan.stage = :closed(placed))
+  }
+}
