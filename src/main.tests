@@ -4,8 +4,8 @@ import tasks
 import server/access_test { Customer }
 import server/request_search
 import server/scenarios {
-  Reply, TestClient, anonymous, as_user, becomes_true, checkpoint, day, kill, start, stored_rows,
-  wait,
+  Reply, TestClient, anonymous, as_user, becomes_true, checkpoint, day, kill, power_loss, start,
+  stored_rows, wait,
 }
 import server/two_worlds
 import ./samples { town_json }
@@ -223,6 +223,45 @@ test "whatever fails, an acknowledged home is counted and a closing is finished"
     has_home = ann.get("/plans/{id}/home").status() == 200
     if given.end is :status(204) { expect has_home }
     expect closed_plan(pat, id).int_at("served") == if has_home { 3 } else { 0 }
+  })
+}
+
+// ## Rides
+
+test "each rider gets their own stop and walk once the plan is closed" with scenarios {
+  with_server(() => {
+    (pat, ann, bo, cy) = (sign_up("pat"), sign_up("ann"), sign_up("bo"), sign_up("cy"))
+    id = plan_with_riders(pat)
+    expect give_home(ann, id, "hill", 400).status() == 204
+    expect give_home(bo, id, "hill", 400, avoid_stairs: true).status() == 204
+    expect give_home(cy, id, "hill", 399, avoid_stairs: true).status() == 204
+    expect ann.get("/plans/{id}/ride").text_at("error") == "not_closed"
+    expect close(pat, id).int_at("served") == 8
+
+    power_loss()
+    start([])
+    expect ann.get("/plans/{id}/ride").json_at("")
+      == `{"served":true,"stop":"oak","walk":{"seconds":60,"corners":["hill","oak"]}}`
+    expect bo.get("/plans/{id}/ride").json_at("walk")
+      == `{"seconds":400,"corners":["hill","ramp","oak"]}`
+    expect cy.get("/plans/{id}/ride").json_at("") == `{"served":false}`
+    expect pat.get("/plans/{id}/ride").status() == 404
+  })
+}
+
+// Ann is served in both worlds, but from another corner, by another stop and with another walk.
+test "after closing, nobody else can tell which stop or walk is Ann's" with scenarios {
+  set_time_limit(5m)
+  two_worlds.run(with_server, worlds => {
+    (pat, ann) = (sign_up("pat"), sign_up("ann"))
+    id = plan_with_riders(pat)
+    _ = worlds.secretly_either(
+      owner: ann,
+      outsiders: [pat, log_in("rider0")],
+      () => give_home(ann, id, "hill", 400, avoid_stairs: true),
+      () => give_home(ann, id, "mews", 100),
+    )
+    expect close(pat, id).int_at("served") == 7
   })
 }
 

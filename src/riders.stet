@@ -1,4 +1,4 @@
-// The routes for a rider's own home.
+// The routes for a rider's own home and ride.
 import error
 import json { Json }
 import server/http { Request, Response, SignedIn }
@@ -7,13 +7,15 @@ import server/verbs { Verbs }
 import ./access
 import ./home { Home, WalkLimit }
 import ./state { database }
-import ./street_map { CornerName }
+import ./street_map { CornerName, StreetMap, Corner }
+import ./walking { Footpaths, walk_to_stop }
 
 // No path names a rider, so there's no way to ask about anyone but yourself.
 pub fn add_routes(edit router: http.Router<Text>) {
   router.write("PUT /plans/:id/home", give_home)
   router.read("GET /plans/:id/home", show_home)
   router.write("DELETE /plans/:id/home", withdraw_home)
+  router.read("GET /plans/:id/ride", show_ride)
 }
 
 // `avoid_stairs` has no default, since a wrong guess could send someone up a flight of stairs.
@@ -45,4 +47,31 @@ fn withdraw_home(caller: SignedIn<Text>, request: Request, id: Str) -> Response 
     state.homes.remove((id, tx.user_id))
     http.empty(204)
   })
+}
+
+// `corners` runs from the rider's home to their stop.
+data WalkView { seconds: Int, corners: List<Text> }
+data Ride is Json { served: Bool, stop: Text? = none, walk: WalkView? = none }
+
+// Walks aren't stored. Each is worked out again in the way that it was for the plan's totals.
+fn show_ride(caller: SignedIn<Text>, request: Request, id: Str) -> Ride {
+  state = database.state()
+  (plan, home) = (access.plan(state, id), access.own_home(state, caller, id))
+  :closed(outcome) =
+    plan.stage else fail error.conflict("the stops haven't been placed yet", code: "not_closed")
+
+  request.compute(() => ride(plan.map, outcome.stops, home))
+}
+
+fn ride(map: StreetMap, stops: [Corner], home: Home) -> Ride {
+  footpaths = Footpaths.of(map)
+  walk = walk_to_stop(map, stops, footpaths.toward(stops), home) else return Ride { served: false }
+  Ride {
+    served: true,
+    stop: map.corners[walk.stop()],
+    walk: WalkView {
+      seconds: walk.seconds,
+      corners: walk.corners.map(corner => map.corners[corner]),
+    },
+  }
 }
