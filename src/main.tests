@@ -226,6 +226,27 @@ test "whatever fails, an acknowledged home is counted and a closing is finished"
   })
 }
 
+test "only the planner can delete a plan, even as it closes, and its homes go too" with scenarios {
+  with_server(() => {
+    (pat, ann) = (sign_up("pat"), sign_up("ann"))
+    id = create_plan(pat)
+    expect give_home(ann, id, "hill").status() == 204
+    expect ann.delete("/plans/{id}").status() == 403
+
+    statuses = simulate(only: [], () => tasks.map_index(2, i => {
+      if i == 0 {
+        pat.post("/plans/{id}/close", "").status()
+      } else {
+        pat.delete("/plans/{id}").status()
+      }
+    }))
+
+    expect statuses == [202, 204] or statuses == [404, 204]
+    wait(10s)
+    expect stored_rows("plans").is_empty() and stored_rows("homes").is_empty()
+  })
+}
+
 // ## Rides
 
 test "each rider gets their own stop and walk once the plan is closed" with scenarios {
@@ -295,8 +316,16 @@ test "an old session needs the password to delete the account" with scenarios {
 
 fn set_up_customer(name: Str) -> Customer {
   (owner, spare) = (sign_up(name), log_in(name))
-  id = owner.post("/plans", town.replace("Shuttle", "{name} shuttle")).text_at("id")
-  expect give_home(owner, id, "hill").status() == 204
+  body = town
+    .replace("Shuttle", "{name} shuttle")
+    .replace(`"max_stops"`, `"seconds_per_stop":30,"min_riders_per_stop":2,"max_stops"`)
+    .replace(`"drive_seconds":120}`, `"drive_seconds":120,"stairs":false,"one_way":true}`)
+
+  // One plan stays open, and the other is closed.
+  ids = List.filled_by(2, _ => owner.post("/plans", body).text_at("id"))
+  for id in ids { expect give_home(owner, id, "hill").status() == 204 }
+  _ = close(owner, ids[1])
+  expect owner.get("/plans/{ids[1]}/ride").status() == 200
   Customer { people: [owner], leavers: [(spare, spare.new_request("POST", "/logout", ""))] }
 }
 

@@ -1,4 +1,4 @@
-// The routes that create and show plans.
+// The routes that create, show and delete plans.
 import codec
 import error
 import json { Json }
@@ -14,6 +14,7 @@ import ./views { plan_view, PlanView }
 pub fn add_routes(edit router: http.Router<Text>) {
   router.read("GET /plans", list)
   router.read("GET /plans/:id", show)
+  router.write("DELETE /plans/:id", delete)
 
   // The largest map that the types allow is about 15 MB of JSON.
   router.with(http.Options { max_body: 20_000_000, cpu: 2s }, group => {
@@ -72,4 +73,12 @@ fn bad_map(problem: MapError) -> error.Error {
   }
 
   error.bad_request(reason, code: "bad_map")
+}
+
+fn delete(caller: SignedIn<Text>, request: Request, id: Str) -> Response {
+  database.write(request, caller, (state, tx) => {
+    _ = access.own_plan(state, tx, id)
+    state.remove_plan(id)
+    http.empty(204)
+  })
 }

@@ -8,6 +8,10 @@ import ./placement { Outcome }
 import ./street_map { StreetMap }
 import ./terms { Terms }
 
+const most_plans_per_planner = 20
+const most_riders_per_plan = 10_000
+const most_homes_per_rider = 100
+
 pub type PlanName = Text where 1 <= it.size <= 200
 
 // A plan that's `closing` takes no more homes, and is waiting for its stops to be placed.
@@ -129,5 +133,36 @@ pub State is saved_state.Stored {
     })
 
     tx.guard_rule("a plan's homes are removed with it", homes_go_too)
+
+    guard_quotas(before, after, edit tx)
   }
+}
+
+// A request may break these, so each has a message, which is sent with a 409.
+fn guard_quotas(before: State, after: State, edit tx: Tx) {
+  plans_fit = after.plans.all_new_values(
+    before.plans,
+    plan => plan.planner,
+    planner => {
+      after.plans.count_by(it => it.planner, planner) <= most_plans_per_planner
+    },
+  )
+
+  tx.guard_rule("a planner's plans fit their quota", plans_fit, message: "you have too many plans")
+
+  riders_fit = after.homes.all_changes(before.homes, ((plan_id, _), old_home, _) => {
+    old_home is not none or after.homes.count_under(plan_id) <= most_riders_per_plan
+  })
+
+  tx.guard_rule("a plan's riders fit its quota", riders_fit, message: "the plan is full")
+
+  homes_fit = after.homes.all_new_values(
+    before.homes,
+    home => home.owner,
+    rider => {
+      after.homes.count_by(it => it.rider, rider) <= most_homes_per_rider
+    },
+  )
+
+  tx.guard_rule("a rider's homes fit their quota", homes_fit, message: "you're in too many plans")
 }

@@ -92,6 +92,32 @@ test "no home is kept without its plan" {
   expect not is_allowed(before, "ann", state => state.homes.put(("q", "ann"), sealed_home("ann")))
 }
 
+test "a planner has at most 20 plans" {
+  total = each(20, 21)
+  expect (total == 20) == is_allowed(sample_state(), "pat", state => {
+    for i in 1..total { state.plans.insert("p{i}", plan_by("pat")) }
+  })
+}
+
+test "a plan has at most 10,000 riders, who can still change their homes when it's full" {
+  var before = sample_state()
+  for i in 1..9_999 { before.homes.insert(("p", "r{i}"), sealed_home("r{i}")) }
+  expect is_allowed(before, "bo", state => state.homes.put(("p", "bo"), sealed_home("bo")))
+
+  before.homes.put(("p", "bo"), sealed_home("bo"))
+  expect not is_allowed(before, "cy", state => state.homes.put(("p", "cy"), sealed_home("cy")))
+  expect is_allowed(before, "bo", state => state.homes.put(("p", "bo"), sealed_home("bo", 1)))
+}
+
+test "a rider is in at most 100 plans" {
+  var before = sample_state()
+  for i in 1..=100 { before.plans.insert("p{i}", plan_by("planner{i}")) }
+  total = each(100, 101)
+  expect (total == 100) == is_allowed(before, "ann", state => {
+    for i in 1..total { state.homes.insert(("p{i}", "ann"), sealed_home("ann")) }
+  })
+}
+
 test "a removed member's plans and homes are deleted, and nobody else's are" {
   var state = sample_state(), tx = saved_state.fake_tx("pat", Moment.epoch())
   state.plans.insert("p2", plan_by("pat"))
