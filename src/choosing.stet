@@ -45,10 +45,12 @@ fn Problem.usable_stops(self) -> List<Stop> {
 
 data Choice { route: Route, served: Int }
 
-// More riders come first, then fewer stops, and then a quicker route.
+// A lower rank is better: more riders come first, and then fewer stops.
+fn Choice.rank(self) -> (Int, Int) { (-@served, @route.stops.size) }
+fn Move.rank(self) -> (Int, Int) { (-@served, @stops.size) }
+
 fn Choice.is_better_than(self, other: Choice) -> Bool {
-  (-@served, @route.stops.size, @route.seconds)
-    < (-other.served, other.route.stops.size, other.route.seconds)
+  (@rank(), @route.seconds) < (other.rank(), other.route.seconds)
 }
 
 // Each step is strictly better than the last, so this ends.
@@ -66,13 +68,14 @@ fn Problem.best_step(self, usable: [Stop], current: Choice) -> Choice? {
   claim if result is some(choice) { is_allowed(@drives, @terms, choice.route) }
 
   var best: Choice? = none
-  for move in @moves(usable, current.route.stops)
-      .sorted_by(move => (-move.served, move.stops.size)) {
+  for move in @moves(usable, current.route.stops).sorted_by(move => move.rank()) {
     to_beat = best else current
-    if (-move.served, move.stops.size) > (-to_beat.served, to_beat.route.stops.size) { break }
-    route = quickest_route(@drives, @terms, move.stops) else continue
-    choice = Choice { route, served: move.served }
-    if choice.is_better_than(to_beat) { best = choice }
+    if move.rank() > to_beat.rank() { break }
+
+    // A move that only ties has to be quicker. Saying so lets the ordering give up early.
+    max_seconds = if move.rank() == to_beat.rank() { some(to_beat.route.seconds - 1) } else { none }
+    route = quickest_route(@drives, @terms, move.stops, max_seconds) else continue
+    best = Choice { route, served: move.served }
   }
 
   best

@@ -5,13 +5,18 @@ import ./terms { most_stops, Terms }
 // `seconds` runs from arriving at the first stop to arriving at the workplace.
 pub data Route { stops: List<Stop>, seconds: Int }
 
-// Returns none if no order of these stops is within the terms.
-pub fn quickest_route(drives: Drives, terms: Terms, stops: [Stop]) -> Route? {
+// Returns none if no order of these stops is within the terms, and takes at most `max_seconds`.
+pub fn quickest_route(
+  drives: Drives,
+  terms: Terms,
+  stops: [Stop],
+  max_seconds: Int? = none,
+) -> Route? {
   claim if result is some(route) { is_allowed(drives, terms, route) }
 
   if stops.size > terms.max_stops { return none }
   waiting = stops.size * terms.seconds_per_stop
-  limit = terms.max_route_minutes * 60
+  limit = min(terms.max_route_minutes * 60, max_seconds else too_long)
   order = try quickest_order(drives, stops, max_seconds: limit - waiting)
   seconds = waiting + try driving_seconds(drives, order)
   if seconds <= limit { Route { stops: order, seconds } } else { none }

@@ -38,5 +38,7 @@ test "a route is as quick as the best of all orders" (seed: u64) {
   if found is some(route) {
     expect route.stops.sorted() == stops
     expect model.route_seconds(map, terms, route.stops) == route.seconds
+    expect quickest_route(Drives.of(map), terms, stops, route.seconds) == route
+    expect quickest_route(Drives.of(map), terms, stops, route.seconds - 1) is none
   }
 }
