@@ -1,0 +1,134 @@
+#!/usr/bin/env python3
+"""Runs the largest map through every route of the built server, and prints how long each took.
+
+The argument is the number of riders. slow/full_plan.sh runs a full plan, which takes over a minute.
+"""
+import http.client
+import json
+import os
+import random
+import subprocess
+import sys
+import threading
+import time
+from concurrent.futures import ThreadPoolExecutor
+
+RIDERS = int(sys.argv[1]) if len(sys.argv) > 1 else 1_000
+SIDE = 158  # A grid of this size has 49,612 streets.
+rng = random.Random(1)
+this_thread = threading.local()  # Each thread keeps its connections open.
+
+
+def call(status, method, path, token=None, body=None, source="127.0.0.1"):
+    connections = vars(this_thread)
+    if source not in connections:
+        connections[source] = http.client.HTTPConnection(
+            "127.0.0.1", int(os.environ["PORT"]), timeout=120, source_address=(source, 0))
+    connection = connections[source]
+    headers = {"content-type": "application/json"}
+    if token:
+        headers["authorization"] = f"Bearer {token}"
+    connection.request(method, path, body and json.dumps(body), headers)
+    response = connection.getresponse()
+    text = response.read()
+    assert response.status == status, (method, path, response.status, text[:200])
+    return json.loads(text) if text else None
+
+
+def timed(what, work):
+    start = time.monotonic()
+    result = work()
+    print(f"{what}: {time.monotonic() - start:.2f} s", flush=True)
+    return result
+
+
+def in_parallel(work, items):
+    with ThreadPoolExecutor(4) as pool:
+        return list(pool.map(work, items))
+
+
+def sign_up(number):
+    # Sign-ups are limited for each address, so every 500 come from another loopback address.
+    login = {"name": f"member{number}", "password": "a long password"}
+    return call(200, "POST", "/join", body=login, source=f"127.0.0.{1 + number // 500}")["token"]
+
+
+def corner(x, y):
+    return f"{x},{y}".rjust(100, "-")
+
+
+def largest_map():
+    grid = [(x, y) for x in range(SIDE) for y in range(SIDE)]
+    ends = [(corner(x, y), corner(x + dx, y + dy)) for x, y in grid for dx, dy in [(1, 0), (0, 1)]
+            if x + dx < SIDE and y + dy < SIDE]
+    ends += rng.sample(ends, 50_000 - len(ends))
+    streets = [{"from": a, "to": b, "walk_seconds": rng.randint(40, 80),
+                "drive_seconds": rng.randint(5, 15), "stairs": rng.random() < 0.1, "one_way": False}
+               for a, b in ends]
+    stops = [corner(x, y) for x, y in rng.sample(grid, 500)]
+    return {"workplace": corner(SIDE // 2, SIDE // 2), "possible_stops": stops, "streets": streets}
+
+
+def scattered_homes(riders, max_walk):
+    return {rider: {"corner": corner(rng.randrange(SIDE), rng.randrange(SIDE)),
+                    "max_walk_seconds": rng.randint(max_walk // 2, max_walk),
+                    "avoid_stairs": rng.random() < 0.2} for rider in riders}
+
+
+def homes_at_stops(riders, stops):
+    return {rider: {"corner": stops[i % len(stops)], "max_walk_seconds": 0, "avoid_stairs": False}
+            for i, rider in enumerate(riders)}
+
+
+def try_plan(title, planner, street_map, minutes, homes):
+    print(f"-- {title}")
+    riders = list(homes)
+    terms = {"max_stops": 12, "max_route_minutes": minutes, "min_riders_per_stop": 2}
+    body = {"name": "Largest", "terms": terms, "map": street_map}
+    plan = "/plans/" + timed("create", lambda: call(201, "POST", "/plans", planner, body))["id"]
+    assert timed("map", lambda: call(200, "GET", plan + "/map", riders[0])) == street_map
+
+    timed("homes", lambda: in_parallel(
+        lambda rider: call(204, "PUT", plan + "/home", rider, homes[rider]), riders))
+
+    def close():
+        call(202, "POST", plan + "/close", planner)
+        for _ in range(3_000):
+            view = call(200, "GET", plan, planner)
+            if view["status"] == "closed":
+                return view
+            time.sleep(0.1)
+        sys.exit("the plan didn't close")
+
+    view = timed("close", close)
+    route = view["route"]
+    print(f"{len(route['stops'])} stops in {route['seconds']} s serve {view['served']}")
+    assert 0 < len(route["stops"]) <= 12 and route["seconds"] <= minutes * 60
+
+    rides = timed("rides", lambda: in_parallel(
+        lambda rider: call(200, "GET", plan + "/ride", rider), riders))
+    assert sum(ride["served"] for ride in rides) == view["served"]
+    for rider, ride in zip(riders, rides):
+        if ride["served"]:
+            assert ride["stop"] in route["stops"]
+            assert ride["walk"]["corners"][0] == homes[rider]["corner"]
+            assert ride["walk"]["seconds"] <= homes[rider]["max_walk_seconds"]
+
+    timed("delete", lambda: call(204, "DELETE", plan, planner))
+
+
+server = subprocess.Popen([os.environ["PROGRAM"]], stdout=subprocess.PIPE)
+try:
+    assert server.stdout.readline(), "the server didn't start"
+    planner, *riders = timed("sign up", lambda: in_parallel(sign_up, range(RIDERS + 1)))
+    street_map = largest_map()
+
+    try_plan("tight minutes", planner, street_map, 70, scattered_homes(riders, 1_200))
+    try_plan("the longest walks", planner, street_map, 1_440, scattered_homes(riders, 7_200))
+
+    # This is the search's worst case, since only a route's time can tell two swaps apart.
+    tied = homes_at_stops(riders, street_map["possible_stops"])
+    try_plan("every stop ties", planner, street_map, 1_440, tied)
+finally:
+    server.kill()
+    server.wait()
