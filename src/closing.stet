@@ -52,8 +52,9 @@ fn place(job: jobs.Job<Text>) -> Outcome? {
 }
 
 fn save(edit state: State, edit _tx: Tx, id: Text, outcome: Outcome?) {
-  // The plan may also have been deleted while its stops were being placed.
-  if outcome is some(placed) {
-    _ = state.plans.update(id, plan => plan.stage = :closed(placed))
-  }
+  placed = outcome else return
+  var plan = state.plans.get(id) else return  // It was deleted while its stops were being placed.
+  if plan.stage is not :closing { panic("only a plan that's closing has a job") }
+  plan.stage = :closed(placed)
+  state.plans.put(id, plan)
 }

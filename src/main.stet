@@ -14,6 +14,7 @@ import ./access
 import ./accounts
 import ./closing
 import ./plans
+import ./privacy
 import ./riders
 import ./state { database }
 

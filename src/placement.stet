@@ -11,8 +11,10 @@ import ./walking { Footpaths, walk_to_stop }
 pub data Outcome { stops: List<Corner>, route_seconds: Int, riders: Size, served: Size }
   where served <= riders
 
-pub fn Outcome.is_within(self, terms: Terms) -> Bool {
-  @stops.size <= terms.max_stops and @route_seconds <= terms.max_route_minutes * 60
+pub fn Outcome.fits(self, map: StreetMap, terms: Terms) -> Bool {
+  @stops.size <= terms.max_stops
+    and @route_seconds <= terms.max_route_minutes * 60
+    and @stops.all(stop => stop < map.corners.size)
 }
 
 pub fn place_stops(map: StreetMap, terms: Terms, homes: [Home]) -> Outcome {

@@ -20,6 +20,15 @@ test "a plan with no riders has no stops" {
     == Outcome { stops: [], route_seconds: 0, riders: 0, served: 0 }
 }
 
+test "an outcome fits only if it keeps the terms and stays on the map" {
+  terms = Terms { max_stops: 2, max_route_minutes: 10 }
+  outcome = Outcome { stops: [0, 7], route_seconds: 600, riders: 0, served: 0 }
+  expect outcome.fits(town(), terms)
+  expect not Outcome { ..outcome, route_seconds: 601 }.fits(town(), terms)
+  expect not Outcome { ..outcome, stops: [0, 1, 2] }.fits(town(), terms)
+  expect not Outcome { ..outcome, stops: [0, 8] }.fits(town(), terms)
+}
+
 test "the route keeps the terms, and its totals are true" (seed: u64) {
   case = random_case(seed)
   Outcome { stops, route_seconds, riders, served } = case.outcome()

@@ -23,7 +23,7 @@ pub data Plan {
   terms: Terms,
   map: Frozen<StreetMap>,
   stage: Stage = :open,
-} where if stage is :closed(outcome) { outcome.is_within(terms) } else { true }
+} where if stage is :closed(outcome) { outcome.fits(map, terms) } else { true }
 
 pub fn Plan.check_open(self) {
   if @stage is not :open {
@@ -91,7 +91,8 @@ pub State is saved_state.Stored {
       }
     })
 
-    tx.guard_rule("only its planner can add or remove a plan", only_own_plans)
+    kept_only_own_plans = tx.keeps_rule("only its planner can add or remove a plan", only_own_plans)
+    proved require kept_only_own_plans
 
     terms_are_fixed = plans.all_changes(before.plans, (_, old_plan, new_plan) => {
       match (old_plan, new_plan) {
@@ -101,7 +102,9 @@ pub State is saved_state.Stored {
       }
     })
 
-    tx.guard_rule("a plan's planner, terms and map never change", terms_are_fixed)
+    kept_terms_are_fixed =
+      tx.keeps_rule("a plan's planner, terms and map never change", terms_are_fixed)
+    proved require kept_terms_are_fixed
 
     closes_once = plans.all_changes(before.plans, (_, old_plan, new_plan) => {
       match (old_plan?.stage, new_plan?.stage) {
@@ -111,13 +114,16 @@ pub State is saved_state.Stored {
       }
     })
 
-    tx.guard_rule("a plan is closed once, by its planner, and its outcome is final", closes_once)
+    kept_closes_once =
+      tx.keeps_rule("a plan is closed once, by its planner, and its outcome is final", closes_once)
+    proved require kept_closes_once
 
     given_in_time = homes.all_changes(before.homes, ((plan_id, _), _, new_home) => {
       new_home is none or plans.get(plan_id)?.stage == :open
     })
 
-    tx.guard_rule("a home can be given only to an open plan", given_in_time)
+    kept_given_in_time = tx.keeps_rule("a home can be given only to an open plan", given_in_time)
+    proved require kept_given_in_time
 
     only_own_homes = homes.all_changes(before.homes, ((plan_id, rider), _, new_home) => {
       match new_home {
@@ -126,13 +132,16 @@ pub State is saved_state.Stored {
       }
     })
 
-    tx.guard_rule("only its rider can change a home, while its plan exists", only_own_homes)
+    kept_only_own_homes =
+      tx.keeps_rule("only its rider can change a home, while its plan exists", only_own_homes)
+    proved require kept_only_own_homes
 
     homes_go_too = plans.all_changes(before.plans, (id, _, plan) => {
       plan is not none or homes.count_under(id) == 0
     })
 
-    tx.guard_rule("a plan's homes are removed with it", homes_go_too)
+    kept_homes_go_too = tx.keeps_rule("a plan's homes are removed with it", homes_go_too)
+    proved require kept_homes_go_too
 
     guard_quotas(before, after, edit tx)
   }

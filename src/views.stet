@@ -1,7 +1,7 @@
 // What the planner, and anyone else who has a plan's id, is told about it.
 import json { Json }
 import ./access
-import ./state { State }
+import ./state { Plan, State }
 import ./terms { Terms }
 
 pub type Status = open | closing | closed
@@ -22,8 +22,10 @@ pub data PlanView is Json {
 }
 
 pub fn plan_view(state: State, id: Str) -> PlanView {
-  plan = access.plan(state, id)
-  riders = state.homes.count_under(id)
+  describe(id, access.plan(state, id), riders: state.homes.count_under(id))
+}
+
+fn describe(id: Str, plan: Plan, riders: Int) -> PlanView {
   view = PlanView { id, name: plan.name, terms: plan.terms, status: :open, riders }
   match plan.stage {
     :open => view
