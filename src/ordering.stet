@@ -13,6 +13,9 @@ pub fn quickest_route(
   max_seconds: Int? = none,
 ) -> Route? {
   claim if result is some(route) { is_allowed(drives, terms, route) }
+  claim if result is some(route) {
+    every stop in route.stops { stops.has(stop) }
+  }
 
   if stops.size > terms.max_stops { return none }
   waiting = stops.size * terms.seconds_per_stop
@@ -46,6 +49,9 @@ const too_long = 1 << 60
 fn quickest_order(drives: Drives, stops: [Stop], max_seconds: Int) -> List<Stop>? {
   require stops.size <= most_stops
   claim if result is some(order) { order.size == stops.size }
+  claim if result is some(order) {
+    every stop in order { stops.has(stop) }
+  }
 
   n = stops.size
   legs = List.filled_by(n * n, i => drives.between[stops[i % n]][stops[i / n]] else too_long)

@@ -110,6 +110,10 @@ pub spec fn serves(map: StreetMap, stops: [Corner], home: Home, walk: Walk) -> B
     and walk.seconds <= home.max_walk_seconds
 }
 
+pub spec fn can_be_served(map: StreetMap, stops: [Corner], home: Home) -> Bool {
+  any walk: Walk { serves(map, stops, home, walk) }
+}
+
 spec fn is_usable(map: StreetMap, home: Home, walk: Walk) -> Bool {
   walk.corners.size == walk.streets.size + 1
     and walk.corners[0] == home.corner
