@@ -55,6 +55,8 @@ fn save(edit state: State, edit _tx: Tx, id: Text, outcome: Outcome?) {
   placed = outcome else return
   var plan = state.plans.get(id) else return  // It was deleted while its stops were being placed.
   if plan.stage is not :closing { panic("only a plan that's closing has a job") }
+
+  // allow(slow-guard): a route has only a few stops to check.
   plan.stage = :closed(placed)
   state.plans.put(id, plan)
 }
