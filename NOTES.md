@@ -23,3 +23,19 @@
    planner can't compare one result with another to find me.
 6. Nobody else can change my home, and it's deleted when I withdraw it, when I leave, or when the
    plan is deleted.
+
+## Other rules
+- A street takes as long to walk either way. `one_way` binds only the shuttle, and `stairs` only riders.
+- A walk or a route that takes exactly its limit is within it.
+- A map is refused if a possible stop is listed twice, or has no road to the workplace.
+- Corners' names are matched exactly, including case.
+- Among routes that serve as many riders, fewer stops come first, and then the quicker route. Shorter
+  walks don't count, so that the route says nothing about them.
+- If no stop can be used, the plan still closes, with no stops and nobody served.
+- A rider is sent to their nearest chosen stop, and a stop has no limit on seats.
+- A rider may withdraw after closing, and then loses their ride. The totals stay as they were, since
+  a change would show whether that rider was served. One who withdraws while the plan is `closing`
+  may still be counted.
+- A planner may be a rider too.
+- What's deleted may stay in the data folder's files for up to a day.
+- One network address may sign up 600 accounts an hour.
