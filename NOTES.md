@@ -1,26 +1,39 @@
 # Notes
 
 ## Open questions about the spec
-- **May a stop be placed for a single rider?** Such a stop would show the planner roughly where that
-  rider lives, and with a short walking limit, exactly where. So privacy wins over serving more
-  people: a stop has to be within reach of at least `min_riders_per_stop` riders. That's 3 unless
-  the planner sets it, it's never below 2, and riders can read it before they give their home.
+- **Is a home "shown" when the route gives it away?** Today a route can, so please decide. A stop has
+  to be within reach of at least `min_riders_per_stop` riders. That's 3 unless the planner sets it,
+  it's never below 2, and riders can read it before they give their home. It leaves isolated riders
+  unserved, but it doesn't keep a stop from being placed for one rider, even at their own corner,
+  since riders who walk far count toward every stop that they can reach.
+  - With only real riders: corners a, b, c, d and the workplace are in a line, each street is 400 s
+    on foot and 30 s by road, and a to d are the possible stops. One rider at b walks 300 s, and two
+    at d walk 1,200 s. The route is b alone, although c and d are quicker. So the planner learns
+    that someone can reach b but not c, and b is that rider's corner.
+  - With a minimum of 2, the planner's own home, with a limit of 7,200 s, can stand in for the two.
+    The planner also draws the map, and can make its streets too long for others to walk. Each stop
+    can then be a rider's corner.
+  - Neither says whose corner it is, but the planner may know who entered, since the count of riders
+    changes as each does. With few riders, the totals can also show whether one of them is served.
+
+  Preventing it would mean serving fewer people, since no one rider could decide where a stop goes.
 - **Who counts as a commuter?** The spec has no staff list, so anyone with an account and the plan's
-  id may give a home. A planner who makes up riders can get round the minimum above, and learn from
-  the totals whether a real rider can reach a stop. Preventing that takes accounts that someone other
-  than the planner vouches for, such as a company sign-in.
+  id may give a home. A planner who makes up riders can do the above under any minimum, and learn
+  from the totals whether a real rider can reach a stop. Preventing that takes accounts that someone
+  other than the planner vouches for, such as a company sign-in.
 - **What do a route's minutes measure?** The spec's map has only walking times, and a shuttle doesn't
   walk. So streets have driving times too, and a route is one trip from its first stop to the
   workplace, including a wait at each stop.
 
 ## Rules that must always hold
-1. Nobody else is shown my home corner, my limits or my walk. The planner sees only totals.
+1. Nobody else is shown my home corner, my limits or my walk. The planner sees only the route and
+   totals. (The first question above says what can be worked out from those.)
 2. I count as served only if I can walk to a chosen stop within my own limit, with no stairs if I
    said that I must avoid them.
 3. The route never takes more minutes, or has more stops, than the planner allowed.
 4. No stop is placed where fewer riders can reach it than the plan's minimum.
 5. The map and the terms that I gave my home under never change, and a plan closes only once, so the
-   planner can't compare one result with another to find me.
+   planner can't compare one result with another to find me, unless I enter another of their plans.
 6. Nobody else can change my home, and it's deleted when I withdraw it, when I leave, or when the
    plan is deleted.
 

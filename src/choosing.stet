@@ -10,8 +10,8 @@ import ./terms { Terms }
 // `reach[stop]` is the riders who can walk to that stop.
 pub data Problem { drives: Drives, terms: Terms, reach: List<BitSet> }
 
-// Each of these stops is within reach of enough riders that it doesn't point to one of them.
-spec fn Problem.hides_riders(self, stops: [Stop]) -> Bool {
+// Each of these stops is within reach of the plan's minimum of riders.
+spec fn Problem.has_enough_riders(self, stops: [Stop]) -> Bool {
   every stop in stops {
     stop < @reach.size and @reach[stop].count() >= @terms.min_riders_per_stop
   }
@@ -25,12 +25,12 @@ const tries = 5
 // none can be used.
 pub fn choose_route(problem: Problem) -> Route {
   claim is_allowed(problem.drives, problem.terms, result)
-  claim problem.hides_riders(result.stops)
+  claim problem.has_enough_riders(result.stops)
 
   usable = problem.usable_stops()
   var best = Choice { route: Route { stops: [], seconds: 0 }, served: 0 }, untried = copy usable
   for _ in 0..tries {
-    invariant problem.hides_riders(untried) and problem.hides_riders(best.route.stops)
+    invariant problem.has_enough_riders(untried) and problem.has_enough_riders(best.route.stops)
 
     first = untried.first() else break
     route = quickest_route(problem.drives, problem.terms, [first]) else panic("the stop is usable")
@@ -44,7 +44,7 @@ pub fn choose_route(problem: Problem) -> Route {
 
 // The stops that enough riders can reach and that aren't too far from work, most popular first.
 fn Problem.usable_stops(self) -> List<Stop> {
-  claim @hides_riders(result)
+  claim @has_enough_riders(result)
 
   var stops = List<Stop>()
   for stop, riders in @reach {
@@ -68,8 +68,8 @@ fn Choice.is_better_than(self, other: Choice) -> Bool {
 // Each step is strictly better than the last, so this ends.
 fn Problem.climb(self, usable: [Stop], take start: Choice) -> Choice {
   proved require is_allowed(@drives, @terms, start.route)
-  proved require @hides_riders(usable), @hides_riders(start.route.stops)
-  claim is_allowed(@drives, @terms, result.route), @hides_riders(result.route.stops)
+  proved require @has_enough_riders(usable), @has_enough_riders(start.route.stops)
+  claim is_allowed(@drives, @terms, result.route), @has_enough_riders(result.route.stops)
 
   var current = start
   loop { current = @best_step(usable, current) else return current }
@@ -78,9 +78,9 @@ fn Problem.climb(self, usable: [Stop], take start: Choice) -> Choice {
 // Counting riders is cheap and ordering stops isn't. So this tries the most promising moves first,
 // and stops once the rest couldn't be better.
 fn Problem.best_step(self, usable: [Stop], current: Choice) -> Choice? {
-  proved require @hides_riders(usable), @hides_riders(current.route.stops)
+  proved require @has_enough_riders(usable), @has_enough_riders(current.route.stops)
   claim if result is some(choice) { is_allowed(@drives, @terms, choice.route) }
-  claim if result is some(choice) { @hides_riders(choice.route.stops) }
+  claim if result is some(choice) { @has_enough_riders(choice.route.stops) }
 
   var best: Choice? = none
   for move in @moves(usable, current.route.stops).sorted_by(move => move.rank()) {
@@ -101,8 +101,8 @@ data Move { stops: List<Stop>, served: Int }
 
 // Every way to add, drop or swap one stop.
 fn Problem.moves(self, usable: [Stop], chosen: [Stop]) -> List<Move> {
-  proved require @hides_riders(usable), @hides_riders(chosen)
-  claim every move in result { @hides_riders(move.stops) }
+  proved require @has_enough_riders(usable), @has_enough_riders(chosen)
+  claim every move in result { @has_enough_riders(move.stops) }
 
   others = usable.filter(stop => not chosen.has(stop))
   var moves = @additions(chosen, others)
@@ -116,8 +116,8 @@ fn Problem.moves(self, usable: [Stop], chosen: [Stop]) -> List<Move> {
 }
 
 fn Problem.additions(self, kept: [Stop], others: [Stop]) -> List<Move> {
-  proved require @hides_riders(kept), @hides_riders(others)
-  claim every move in result { @hides_riders(move.stops) }
+  proved require @has_enough_riders(kept), @has_enough_riders(others)
+  claim every move in result { @has_enough_riders(move.stops) }
 
   riders = @riders_of(kept)
   served = riders.count()

@@ -1,6 +1,8 @@
 import random
+import ./home { WalkLimit }
 import ./model
 import ./samples { random_homes, random_map, random_terms, town }
+import ./street_map { Street }
 
 data Case { map: StreetMap, terms: Terms, homes: List<Home> }
 
@@ -59,4 +61,43 @@ test "no added or swapped stop would serve more riders, and every stop is needed
 test "the outcome doesn't depend on which rider has which home" (seed: u64) {
   case = random_case(seed)
   expect Case { ..case, homes: case.homes.reversed() }.outcome() == case.outcome()
+}
+
+// ## What a route can reveal
+// These are the examples in NOTES.md and README.md. They show a limit of the minimum of riders, and
+// not something that's wanted. If one stops being true, rewrite those pages.
+
+// Corners a, b, c, d and the workplace are in a line, and a to d are the possible stops.
+fn line_map() -> StreetMap {
+  StreetMap {
+    corners: ["a", "b", "c", "d", "work"],
+    streets: List.filled_by(4, from => {
+      Street { from, to: from + 1, walk_seconds: 400, drive_seconds: 30 }
+    }),
+    possible_stops: [0, 1, 2, 3],
+    workplace: 4,
+  }
+}
+
+fn home_at(corner: Corner, max_walk_seconds: WalkLimit) -> Home {
+  Home { corner, max_walk_seconds, avoid_stairs: false }
+}
+
+test "a stop can be one rider's corner, if others who walk further make up the minimum" {
+  (b, d) = (1, 3)
+  terms = Terms { max_stops: 2, max_route_minutes: 10 }
+  others = [home_at(d, 1_200), home_at(d, 1_200)]
+  expect place_stops(line_map(), terms, [home_at(b, 300)] + others)
+    == Outcome { stops: [b], route_seconds: 90, riders: 3, served: 3 }
+
+  // The others would have been served by a quicker route, so the stop is there for that one rider.
+  expect place_stops(line_map(), terms, [home_at(b, 1_200)] + others).stops == [d]
+}
+
+test "with a minimum of two, the planner's own home can draw out short walkers' corners" {
+  terms = Terms { max_stops: 2, max_route_minutes: 10, min_riders_per_stop: 2 }
+  planner = home_at(3, 7_200)
+  corner = each(0..4)
+  expect place_stops(line_map(), terms, [planner, home_at(corner, 300)]).stops == [corner]
+  expect place_stops(line_map(), terms, [planner, home_at(0, 300), home_at(2, 300)]).stops == [0, 2]
 }
