@@ -42,8 +42,9 @@
 - A walk or a route that takes exactly its limit is within it.
 - A map is refused if a possible stop is listed twice, or has no road to the workplace.
 - Corners' names are matched exactly, including case.
-- Among routes that serve as many riders, fewer stops come first, and then the quicker route. Shorter
-  walks don't count, so that the route says nothing about them.
+- Among routes that serve as many riders, fewer stops come first, and then the quicker route. No
+  single added, dropped or swapped stop gives a better route, but changing several at once may.
+  Shorter walks don't count, so the route depends only on who can reach which stop.
 - If no stop can be used, the plan still closes, with no stops and nobody served.
 - A rider is sent to their nearest chosen stop, and a stop has no limit on seats.
 - A rider may withdraw after closing, and then loses their ride. The totals stay as they were, since

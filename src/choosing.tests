@@ -1,3 +1,5 @@
+import random
+
 // Each stop lies on one straight road, at some minutes east or west of the workplace, and has the
 // riders who can reach it.
 fn along_a_road(terms: Terms, stops: [(Int, List<Size>)]) -> Route {
@@ -32,4 +34,91 @@ test "of two stops that serve the same riders, only the quicker is used" {
 test "no stop is placed for too few riders" {
   expect along_a_road(two_stops, [(1, [0, 1]), (2, [2]), (3, [])])
     == Route { stops: [], seconds: 0 }
+}
+
+// ## Ties
+// Random maps seldom have two routes that serve as many riders. These problems have many stops and
+// few riders, so most swaps tie, and drives that differ by as little as a second.
+
+const stop_count = 12
+
+fn problem_with_ties(seed: u64) -> Problem {
+  var rng = random.new(seed)
+  drives = Drives {
+    between: List.filled_by(stop_count, _ => List.filled_by(stop_count, _ => 10 + rng.below(20))),
+    to_workplace: List.filled_by(stop_count, _ => 10 + rng.below(20)),
+  }
+
+  terms = Terms {
+    max_stops: 1 + rng.below(4),
+    max_route_minutes: 1,
+    seconds_per_stop: rng.below(3),
+    min_riders_per_stop: 2,
+  }
+
+  reach = List.filled_by(stop_count, _ => BitSet.of(List.filled_by(3, _ => Size(rng.below(9)))))
+  Problem { drives, terms, reach }
+}
+
+// The least time from `first`, through all of `rest` in some order, to the workplace.
+fn Problem.least_drive(self, first: Stop, rest: [Stop]) -> Int? {
+  if rest.is_empty() { return @drives.to_workplace[first] }
+  rest
+    .filter_map(next => {
+      (try @drives.between[first][next]) + try @least_drive(next, rest.filter(stop => stop != next))
+    })
+    .min()
+}
+
+// What NOTES.md says comes first: more riders, then fewer stops, then fewer seconds. Lower is
+// better, and it's none if the terms don't allow these stops.
+fn Problem.standing(self, stops: [Stop]) -> (Int, Int, Int)? {
+  if stops.is_empty() { return (0, 0, 0) }
+  if stops.size > @terms.max_stops { return none }
+  if stops.any(stop => @reach[stop].list().size < @terms.min_riders_per_stop) { return none }
+
+  drives = stops.filter_map(first => @least_drive(first, stops.filter(stop => stop != first)))
+  seconds = (try drives.min()) + stops.size * @terms.seconds_per_stop
+  if seconds > @terms.max_route_minutes * 60 { return none }
+  (-Set.of(stops.flat_map(stop => @reach[stop].list())).size, stops.size, seconds)
+}
+
+test "no added, dropped or swapped stop gives a better route, even by a second" (seed: u64) {
+  problem = problem_with_ties(seed)
+  Route { stops, seconds } = choose_route(problem)
+  chosen = problem.standing(stops) else panic("the route isn't allowed")
+  expect chosen.2 == seconds
+
+  for kept in stops.map(dropped => stops.filter(stop => stop != dropped)) + [stops] {
+    if problem.standing(kept) is some(other) { expect chosen <= other }
+    for added in 0..stop_count {
+      if kept.has(added) { continue }
+      if problem.standing(kept + [added]) is some(other) { expect chosen <= other }
+    }
+  }
+}
+
+// No single swap leads from one pair to the other, so only comparing the search's runs can tell.
+test "of two separate routes that serve as many, the quicker is used, whichever is found first" {
+  (first, second) = each((1, 5), (5, 1))
+  route = along_a_road(two_stops, [
+    (first, [0, 1, 2]),
+    (first + 1, [3, 4, 5]),
+    (second, [0, 1, 3]),
+    (second + 1, [2, 4, 5]),
+  ])
+
+  expect route == Route { stops: if first < second { [1, 0] } else { [3, 2] }, seconds: 120 }
+}
+
+test "of two separate routes that serve as many, the one with fewer stops is used" {
+  route = along_a_road(Terms { max_stops: 3, max_route_minutes: 10 }, [
+    (1, [0, 1, 2, 3]),
+    (1, [0, 4, 5]),
+    (1, [1, 6, 7]),
+    (-8, [0, 2, 4, 6]),
+    (-10, [1, 3, 5, 7]),
+  ])
+
+  expect route == Route { stops: [4, 3], seconds: 600 }
 }

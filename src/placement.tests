@@ -57,6 +57,21 @@ test "no added or swapped stop would serve more riders, and every stop is needed
   }
 }
 
+test "no swap that serves as many riders would make the route quicker" (seed: u64) {
+  case = random_case(seed)
+  Outcome { stops, route_seconds, served, .. } = case.outcome()
+  for added in case.map.possible_stops {
+    if stops.has(added) or not case.has_enough_riders(added) { continue }
+    for dropped in stops {
+      swapped = stops.filter(stop => stop != dropped) + [added]
+      if model.served(case.map, swapped, case.homes) < served { continue }
+      if model.least_allowed_seconds(case.map, case.terms, swapped) is some(seconds) {
+        expect seconds >= route_seconds
+      }
+    }
+  }
+}
+
 // Homes are kept in the order of their riders' ids, which is the order in which they signed up.
 test "the outcome doesn't depend on which rider has which home" (seed: u64) {
   case = random_case(seed)
