@@ -1,5 +1,5 @@
 // How long the shuttle takes between stops.
-import graph
+import ./links { Links }
 import ./street_map { Corner, StreetMap }
 
 // A position in `StreetMap.possible_stops`.
@@ -8,9 +8,7 @@ pub type Stop = Size
 // The quickest drives, in seconds. A drive is none if no road leads that way.
 pub data Drives { between: List<List<Int?>>, to_workplace: List<Int?> }
 
-type Roads { network: graph.Network, seconds: List<u32> }
-
-fn Roads.of(map: StreetMap) -> Roads {
+fn roads_of(map: StreetMap) -> Links {
   var ends = List<(Int, Int)>(), seconds = List<u32>()
   for street in map.streets {
     time = u32(street.drive_seconds else continue)
@@ -22,20 +20,14 @@ fn Roads.of(map: StreetMap) -> Roads {
     }
   }
 
-  network = graph.Network.from_edges(map.corners.size, ends) else panic("streets end at corners")
-  Roads { network, seconds }
-}
-
-fn Roads.search(self, start: Corner) -> graph.ShortestPaths {
-  // allow(slow-guard): there's only one start.
-  @network.shortest_paths([start], @seconds)
+  Links(map.corners.size, ends, seconds, is_two_way: false)
 }
 
 pub fn Drives.of(map: StreetMap) -> Drives {
-  roads = Roads.of(map)
+  roads = roads_of(map)
   var drives = Drives { between: [], to_workplace: [] }
   for from in map.possible_stops {
-    paths = roads.search(from)
+    paths = roads.search([from])
     drives.between.push(map.possible_stops.map(to => paths.cost(to)))
     drives.to_workplace.push(paths.cost(map.workplace))
   }
@@ -45,7 +37,6 @@ pub fn Drives.of(map: StreetMap) -> Drives {
 
 // The first possible stop from which the shuttle couldn't drive to the workplace.
 pub fn first_stranded_stop(map: StreetMap) -> Stop? {
-  roads = Roads.of(map)
-  backward = Roads { ..roads, network: roads.network.reversed() }.search(map.workplace)
+  backward = roads_of(map).search_back(map.workplace)
   map.possible_stops.find_where(corner => backward.cost(corner) is none)
 }

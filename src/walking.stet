@@ -2,10 +2,11 @@
 import bitset { BitSet }
 import graph
 import ./home { Home }
+import ./links { Links }
 import ./street_map { Corner, StreetMap }
 
-// The streets that one kind of rider can walk. The lists go by the network's edge numbers.
-type Paths { network: graph.Network, seconds: List<u32>, streets: List<Size> }
+// The streets that one kind of rider can walk. Link n is the street at `streets[n]` in the map.
+type Paths { links: Links, streets: List<Size> }
 
 fn Paths.of(map: StreetMap, avoid_stairs: Bool) -> Paths {
   var ends = List<(Int, Int)>(), seconds = List<u32>(), streets = List<Size>()
@@ -16,13 +17,7 @@ fn Paths.of(map: StreetMap, avoid_stairs: Bool) -> Paths {
     streets.push(index)
   }
 
-  network = graph.Network.undirected(map.corners.size, ends) else panic("streets end at corners")
-  Paths { network, seconds, streets }
-}
-
-fn Paths.search(self, starts: [Corner]) -> graph.ShortestPaths {
-  // allow(slow-guard): there are only a few starts.
-  @network.shortest_paths(starts.map(start => Int(start)), @seconds)
+  Paths { links: Links(map.corners.size, ends, seconds, is_two_way: true), streets }
 }
 
 pub type Footpaths { all: Paths, step_free: Paths }
@@ -43,7 +38,11 @@ pub type Directions {
 
 // A street takes as long to walk in either direction, so this searches outward from the stops.
 pub fn Footpaths.toward(self, stops: [Corner]) -> Directions {
-  Directions { footpaths: self, all: @all.search(stops), step_free: @step_free.search(stops) }
+  Directions {
+    footpaths: self,
+    all: @all.links.search(stops),
+    step_free: @step_free.links.search(stops),
+  }
 }
 
 fn Directions.is_in_reach(self, home: Home) -> Bool {
