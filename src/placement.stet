@@ -4,7 +4,7 @@ import ./driving { Drives }
 import ./home { Home }
 import ./street_map { Corner, StreetMap }
 import ./terms { Terms }
-import ./walking { can_be_served, Footpaths, walk_to_stop }
+import ./walking { can_be_served, Footpaths }
 
 // All that the planner learns from the homes. It has no count for each stop and no total of the
 // walks, since with few riders either could describe one person.
@@ -20,7 +20,8 @@ pub fn Outcome.fits(self, map: StreetMap, terms: Terms) -> Bool {
 pub fn place_stops(map: StreetMap, terms: Terms, homes: [Home]) -> Outcome {
   claim result.stops.size <= terms.max_stops
   claim result.route_seconds <= terms.max_route_minutes * 60
-  claim result.served <= homes.count(home => can_be_served(map, result.stops, home))
+  claim result.riders == homes.size
+  claim result.served == homes.count(home => can_be_served(map, result.stops, home))
 
   footpaths = Footpaths.of(map)
   reach = map.possible_stops.map(corner => footpaths.toward([corner]).riders_in_reach(homes))
@@ -29,6 +30,6 @@ pub fn place_stops(map: StreetMap, terms: Terms, homes: [Home]) -> Outcome {
 
   // The search's own count isn't used. A rider counts only once their walk has been checked.
   directions = footpaths.toward(stops)
-  served = homes.count(home => walk_to_stop(map, stops, directions, home) is not none)
+  served = homes.count(home => directions.walk_to_stop(home) is not none)
   Outcome { stops, route_seconds: route.seconds, riders: homes.size, served }
 }

@@ -6,9 +6,11 @@ import server/private_rows { Private }
 import server/verbs { Verbs }
 import ./access
 import ./home { Home, WalkLimit }
+import ./placement { Outcome, place_stops }
 import ./state { database }
 import ./street_map { CornerName, StreetMap, Corner }
-import ./walking { Footpaths, walk_to_stop }
+import ./terms { Terms }
+import ./walking { can_be_served, Footpaths, serves, Walk }
 
 // No path names a rider, so there's no way to ask about anyone but yourself.
 pub fn add_routes(edit router: http.Router<Text>) {
@@ -64,8 +66,17 @@ fn show_ride(caller: SignedIn<Text>, request: Request, id: Str) -> Ride {
 }
 
 fn ride(map: StreetMap, stops: [Corner], home: Home) -> Ride {
+  claim result.served == can_be_served(map, stops, home)
+  claim if result.served {
+    any walk: Walk {
+      serves(map, stops, home, walk) and result.describes(map, walk)
+    }
+  } else {
+    result.stop is none and result.walk is none
+  }
+
   footpaths = Footpaths.of(map)
-  walk = walk_to_stop(map, stops, footpaths.toward(stops), home) else return Ride { served: false }
+  walk = footpaths.toward(stops).walk_to_stop(home) else return Ride { served: false }
   Ride {
     served: true,
     stop: map.corners[walk.stop()],
@@ -74,4 +85,19 @@ fn ride(map: StreetMap, stops: [Corner], home: Home) -> Ride {
       corners: walk.corners.map(corner => map.corners[corner]),
     },
   }
+}
+
+spec fn Ride.describes(self, map: StreetMap, walk: Walk) -> Bool {
+  @walk is some(shown)
+    and shown.seconds == walk.seconds
+    and shown.corners.size == walk.corners.size
+    and (every i, corner in walk.corners { map.corners.get(corner) == shown.corners[i] })
+    and @stop == shown.corners.last()
+}
+
+// The planner's total is the number of riders who are told that they're served.
+pub proof fn total_is_those_told(map: StreetMap, terms: Terms, homes: [Home], outcome: Outcome) {
+  require outcome == place_stops(map, terms, homes)
+  require every home in homes { ride(map, outcome.stops, home) returns _ }
+  claim outcome.served == homes.count(home => ride(map, outcome.stops, home).served)
 }

@@ -1,6 +1,8 @@
 // Who can walk to which stop, and how.
+part walking_proofs
+
 import bitset { BitSet }
-import graph
+import graph { ShortestPaths }
 import ./home { Home }
 import ./links { Links }
 import ./street_map { Corner, StreetMap }
@@ -9,6 +11,8 @@ import ./street_map { Corner, StreetMap }
 type Paths { links: Links, streets: List<Size> }
 
 fn Paths.of(map: StreetMap, avoid_stairs: Bool) -> Paths {
+  claim result.are_of(map, avoid_stairs)
+
   var ends = List<(Int, Int)>(), seconds = List<u32>(), streets = List<Size>()
   for index, street in map.streets {
     if street.stairs and avoid_stairs { continue }
@@ -20,10 +24,14 @@ fn Paths.of(map: StreetMap, avoid_stairs: Bool) -> Paths {
   Paths { links: Links(map.corners.size, ends, seconds, is_two_way: true), streets }
 }
 
-pub type Footpaths { all: Paths, step_free: Paths }
+pub type Footpaths { pub readonly map: read StreetMap, all: Paths, step_free: Paths }
+  claim @all.are_of(@map, avoid_stairs: false), @step_free.are_of(@map, avoid_stairs: true)
 
 pub fn Footpaths.of(map: StreetMap) -> Footpaths {
+  claim result.map == map
+
   Footpaths {
+    map,
     all: Paths.of(map, avoid_stairs: false),
     step_free: Paths.of(map, avoid_stairs: true),
   }
@@ -31,22 +39,32 @@ pub fn Footpaths.of(map: StreetMap) -> Footpaths {
 
 // The quickest way from every corner to the nearest of some stops.
 pub type Directions {
-  footpaths: read Footpaths,
-  all: graph.ShortestPaths,
-  step_free: graph.ShortestPaths,
+  pub readonly footpaths: read Footpaths,
+  pub readonly stops: [Corner],
+  all: ShortestPaths,
+  step_free: ShortestPaths,
 }
+  claim @footpaths.all.links.are_quickest(@stops, @all)
+  claim @footpaths.step_free.links.are_quickest(@stops, @step_free)
 
 // A street takes as long to walk in either direction, so this searches outward from the stops.
 pub fn Footpaths.toward(self, stops: [Corner]) -> Directions {
+  claim result.footpaths.map == @map, result.stops == stops
+
   Directions {
     footpaths: self,
+    stops,
     all: @all.links.search(stops),
     step_free: @step_free.links.search(stops),
   }
 }
 
 fn Directions.is_in_reach(self, home: Home) -> Bool {
+  claim result == can_be_served(@footpaths.map, @stops, home)
+
   search = if home.avoid_stairs { @step_free } else { @all }
+  spec paths = if home.avoid_stairs { @footpaths.step_free } else { @footpaths.all }
+  proof paths.search_is_exact(@footpaths.map, @stops, search, home)
   search.cost(home.corner) is some(seconds) and seconds <= home.max_walk_seconds
 }
 
@@ -74,14 +92,15 @@ pub data Walk { corners: List<Corner>, streets: List<Size>, seconds: Int }
 
 pub fn Walk.stop(self) -> Corner { @corners[@corners.size - 1] }
 
-// Returns the quickest walk to one of `stops`, or none if the rider isn't served. `directions` has
-// to lead to those stops. It only proposes the streets, which are then checked against the map.
-pub fn walk_to_stop(map: StreetMap, stops: [Corner], directions: Directions, home: Home) -> Walk? {
-  claim if result is some(walk) { serves(map, stops, home, walk) }
+// Returns the quickest walk to one of the stops, or none if the rider isn't served. The search only
+// proposes the streets, which are then checked against the map.
+pub fn Directions.walk_to_stop(self, home: Home) -> Walk? {
+  claim (result is not none) == can_be_served(@footpaths.map, @stops, home)
+  claim if result is some(walk) { serves(@footpaths.map, @stops, home, walk) }
 
-  walk = follow(map, home, try directions.streets_from(home))
+  walk = follow(@footpaths.map, home, try @streets_from(home))
   if walk.seconds > home.max_walk_seconds { panic("the directions are over the rider's limit") }
-  if not stops.has(walk.stop()) { panic("the directions don't end at a stop") }
+  if not @stops.has(walk.stop()) { panic("the directions don't end at a stop") }
   walk
 }
 

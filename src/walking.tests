@@ -4,10 +4,11 @@ import ./samples { in_town, random_homes, random_map, town }
 
 // The corners of a rider's walk in the sample town, to oak or elm.
 fn way_from(name: Str, max_walk_seconds: Int, avoid_stairs: Bool) -> Text? {
-  (map, footpaths) = (town(), Footpaths.of(town()))
+  map = town()
+  footpaths = Footpaths.of(map)
   stops = [in_town("oak"), in_town("elm")]
   home = Home { corner: in_town(name), max_walk_seconds, avoid_stairs }
-  walk = try walk_to_stop(map, stops, footpaths.toward(stops), home)
+  walk = try footpaths.toward(stops).walk_to_stop(home)
   walk.corners.map(corner => map.corners[corner]).join(" ")
 }
 
@@ -34,7 +35,7 @@ test "a rider gets the quickest walk whenever there's one within their limit" (s
   in_reach = directions.riders_in_reach(homes)
   for rider, home in homes {
     expected = model.walk_seconds(map, stops, home)
-    expect walk_to_stop(map, stops, directions, home)?.seconds == expected
+    expect directions.walk_to_stop(home)?.seconds == expected
     expect in_reach.has(rider) == (expected is not none)
   }
 }
