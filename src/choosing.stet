@@ -13,7 +13,7 @@ pub data Problem { drives: Drives, terms: Terms, reach: List<BitSet> }
 // Each of these stops is within reach of the plan's minimum of riders.
 spec fn Problem.has_enough_riders(self, stops: [Stop]) -> Bool {
   every stop in stops {
-    stop < @reach.size and @reach[stop].count() >= @terms.min_riders_per_stop
+    stop < @reach.size and @reach[stop].list().size >= @terms.min_riders_per_stop
   }
 }
 
@@ -48,7 +48,8 @@ fn Problem.usable_stops(self) -> List<Stop> {
 
   var stops = List<Stop>()
   for stop, riders in @reach {
-    if riders.count() < @terms.min_riders_per_stop { continue }
+    // Proofs know what a set's `list` holds, but not what its `count` is.
+    if riders.list().size < @terms.min_riders_per_stop { continue }
     if quickest_route(@drives, @terms, [stop]) is not none { stops.push(stop) }
   }
 

@@ -22,6 +22,10 @@ pub fn place_stops(map: StreetMap, terms: Terms, homes: [Home]) -> Outcome {
   claim result.route_seconds <= terms.max_route_minutes * 60
   claim result.riders == homes.size
   claim result.served == homes.count(home => can_be_served(map, result.stops, home))
+  claim every stop in result.stops {
+    map.possible_stops.has(stop)
+      and homes.count(home => can_be_served(map, [stop], home)) >= terms.min_riders_per_stop
+  }
 
   footpaths = Footpaths.of(map)
   reach = map.possible_stops.map(corner => footpaths.toward([corner]).riders_in_reach(homes))

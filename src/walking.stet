@@ -70,11 +70,22 @@ fn Directions.is_in_reach(self, home: Home) -> Bool {
 
 // Returns positions in `homes`.
 pub fn Directions.riders_in_reach(self, homes: [Home]) -> BitSet {
+  claim result.list().size == homes.count(home => can_be_served(@footpaths.map, @stops, home))
+
   var riders = BitSet.new()
   for rider, home in homes {
+    invariant every n: Int {
+      riders.has(n) == (0 <= n < rider and can_be_served(@footpaths.map, @stops, homes[n]))
+    }
+
     if @is_in_reach(home) { riders.add(rider) }
   }
 
+  proof positions_are_counted(
+    homes,
+    home => can_be_served(@footpaths.map, @stops, home),
+    riders.list(),
+  )
   riders
 }
 

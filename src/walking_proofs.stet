@@ -113,3 +113,25 @@ proof fn Paths.has_walk(self, map: StreetMap, stops: [Corner], search: ShortestP
     }
   }
 }
+
+// The homes that pass a test are as many as their positions.
+proof fn positions_are_counted(homes: [Home], passes: fn(Home) -> Bool, positions: [Size]) {
+  require every i in 1..positions.size { positions[i - 1] < positions[i] }
+  require every n in positions { n < homes.size and passes(homes[n]) }
+  require every n, home in homes {
+    if passes(home) {
+      any listed in positions { listed == n }
+    }
+  }
+
+  claim positions.size == homes.count(passes)
+
+  if homes.is_empty() { return }
+  last = homes.size - 1
+  prove every i in 0..positions.size {
+    every j in i + 1..positions.size { positions[i] < positions[j] }
+  }
+
+  earlier = if passes(homes[last]) { positions[..positions.size - 1] } else { positions }
+  positions_are_counted(homes[..last], passes, earlier)
+}
