@@ -1,5 +1,6 @@
 // Puts stops in the order that gets the shuttle to the workplace soonest.
-import ./driving { Drives, Stop }
+import ./driving { can_drive, Drives, Stop }
+import ./street_map { Corner, StreetMap }
 import ./terms { most_stops, Terms }
 
 // `seconds` runs from arriving at the first stop to arriving at the workplace.
@@ -97,6 +98,36 @@ pub spec fn is_allowed(drives: Drives, terms: Terms, route: Route) -> Bool {
   route.stops.size <= terms.max_stops
     and route.seconds <= terms.max_route_minutes * 60
     and takes(drives, route.stops, route.seconds - route.stops.size * terms.seconds_per_stop)
+}
+
+// On the map, the shuttle can wait at each of these corners in turn, and then reach the workplace,
+// in just this time.
+pub spec fn can_run(map: StreetMap, terms: Terms, stops: [Corner], seconds: Int) -> Bool {
+  any legs: List<Int> {
+    legs.size == stops.size
+      and seconds == legs.sum() + stops.size * terms.seconds_per_stop
+      and every i, stop in stops {
+        can_drive(map, stop, stops.get(i + 1) else map.workplace, legs[i])
+      }
+  }
+}
+
+pub proof fn allowed_route_can_run(
+  map: StreetMap,
+  drives: Drives,
+  terms: Terms,
+  route: Route,
+  corners: [Corner],
+) {
+  require drives.are_on(map), is_allowed(drives, terms, route), corners.size == route.stops.size
+  require every i, stop in route.stops { map.possible_stops.get(stop) == corners[i] }
+  claim can_run(map, terms, corners, route.seconds)
+
+  legs = range_list(0, corners.size).map(i => leg_after(drives, route.stops, i) else 0)
+  prove route.seconds == legs.sum() + corners.size * terms.seconds_per_stop
+  prove every i, stop in corners {
+    can_drive(map, stop, corners.get(i + 1) else map.workplace, legs[i])
+  }
 }
 
 // Every leg can be driven, and together they take this long.

@@ -2,6 +2,7 @@
 import ./choosing { choose_route, Problem }
 import ./driving { Drives }
 import ./home { Home }
+import ./ordering { allowed_route_can_run, can_run }
 import ./street_map { Corner, StreetMap }
 import ./terms { Terms }
 import ./walking { can_be_served, Footpaths }
@@ -20,6 +21,7 @@ pub fn Outcome.fits(self, map: StreetMap, terms: Terms) -> Bool {
 pub fn place_stops(map: StreetMap, terms: Terms, homes: [Home]) -> Outcome {
   claim result.stops.size <= terms.max_stops
   claim result.route_seconds <= terms.max_route_minutes * 60
+  claim can_run(map, terms, result.stops, result.route_seconds)
   claim result.riders == homes.size
   claim result.served == homes.count(home => can_be_served(map, result.stops, home))
   claim every stop in result.stops {
@@ -29,8 +31,10 @@ pub fn place_stops(map: StreetMap, terms: Terms, homes: [Home]) -> Outcome {
 
   footpaths = Footpaths.of(map)
   reach = map.possible_stops.map(corner => footpaths.toward([corner]).riders_in_reach(homes))
-  route = choose_route(Problem { drives: Drives.of(map), terms, reach })
+  problem = Problem { drives: Drives.of(map), terms, reach }
+  route = choose_route(problem)
   stops = route.stops.map(stop => map.possible_stops[stop])
+  proof allowed_route_can_run(map, problem.drives, terms, route, stops)
 
   // The search's own count isn't used. A rider counts only once their walk has been checked.
   directions = footpaths.toward(stops)
