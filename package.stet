@@ -8,3 +8,4 @@ limits src/main.stet
   may edit ($DATA or data) including $MORE_DATA
   // Only the job that places the stops may open everyone's homes.
   only src/closing may use src/access.homes_at_closing
+  only src/closing may use src/placement.place_stops

@@ -29,8 +29,18 @@ pub fn own_home(state: State, caller: SignedIn<Text>, plan_id: Str) -> Home {
 // All of a plan's homes, without their riders' ids. package.stet lets only closing.stet call this.
 pub fn homes_at_closing(state: State, plan_id: Str) -> List<Home> {
   require state.plans.get(plan_id)?.stage == :closing
+  claim result == homes_in(state, plan_id)
 
-  state.homes.all().under(plan_id).values().map(sealed => {
+  state.homes.keys_in(:under(plan_id)).map(key => {
+    sealed = state.homes.get(key) else panic("the key was just listed")
     sealed.read(private_rows.read_as(sealed.owner)) else panic("its owner can read it")
+  })
+}
+
+// What's in each home that's saved for this plan. Only claims can call this.
+pub spec fn homes_in(state: State, plan_id: Str) -> [Home] {
+  state.homes.keys_in(:under(plan_id)).filter_map(key => {
+    sealed = try state.homes.row(key)
+    sealed.read(private_rows.read_as(sealed.owner))
   })
 }

@@ -40,11 +40,21 @@ fn close(caller: SignedIn<Text>, request: Request, id: Str) -> Response {
   })
 }
 
+fn place(job: jobs.Job<Text>) -> Outcome? { outcome_for(database.state(), job.value) }
+
 // Returns none if the plan has been deleted.
-fn place(job: jobs.Job<Text>) -> Outcome? {
-  state = database.state()
-  plan = try state.plans.get(job.value)
-  homes = access.homes_at_closing(state, job.value)
+fn outcome_for(state: State, id: Str) -> Outcome? {
+  claim if succeeds {
+    match (state.plans.row(id), result) {
+      (some(plan), some(outcome)) =>
+        outcome.is_right_for(plan.map, plan.terms, access.homes_in(state, id))
+      (none, none) => true
+      _ => false
+    }
+  }
+
+  plan = try state.plans.get(id)
+  homes = access.homes_at_closing(state, id)
   outcome = cores.compute(() => place_stops(plan.map, plan.terms, homes))
     else fail error.unavailable("placing the stops was interrupted")
 
@@ -52,6 +62,11 @@ fn place(job: jobs.Job<Text>) -> Outcome? {
 }
 
 fn save(edit state: State, edit _tx: Tx, id: Text, outcome: Outcome?) {
+  claim state.plans.differs_only_at(old state.plans, id)
+  claim if outcome is some(placed) and state.plans.row(id) is some(plan) {
+    plan.stage is :closed(saved) and saved == placed
+  }
+
   placed = outcome else return
   var plan = state.plans.get(id) else return  // It was deleted while its stops were being placed.
   if plan.stage is not :closing { panic("only a plan that's closing has a job") }

@@ -171,6 +171,22 @@ test "closing shows the planner a route and totals, and nothing else" with scena
   })
 }
 
+test "a plan is placed from its own homes as they stand at closing" with scenarios {
+  with_server(() => {
+    pat = sign_up("pat")
+    (id, other) = (plan_with_riders(pat), create_plan(pat))
+    for i in 0..3 {
+      expect give_home(log_in("rider{i}"), other, "quay").status() == 204
+    }
+
+    // This leaves oak with two riders, and gives pier two.
+    expect log_in("rider0").delete("/plans/{id}/home").status() == 204
+    expect give_home(pat, id, "quay").status() == 204
+    expect close(pat, id).json_at("route") == `{"stops":["elm"],"seconds":120}`
+    expect close(pat, other).json_at("route") == `{"stops":["pier"],"seconds":300}`
+  })
+}
+
 test "only the planner closes a plan, and after that nothing changes its outcome" with scenarios {
   with_server(() => {
     pat = sign_up("pat")

@@ -1,4 +1,5 @@
 // Turns a plan's homes into a route and its totals.
+import server/store
 import ./choosing { choose_route, Problem }
 import ./driving { Drives }
 import ./home { Home }
@@ -9,8 +10,16 @@ import ./walking { can_be_served, Footpaths }
 
 // All that the planner learns from the homes. It has no count for each stop and no total of the
 // walks, since with few riders either could describe one person.
-pub data Outcome { stops: List<Corner>, route_seconds: Int, riders: Size, served: Size }
-  where served <= riders
+//
+// Other modules can't build or change one, so every outcome comes from `place_stops`.
+pub type Outcome {
+  pub readonly stops: List<Corner>,
+  pub readonly route_seconds: Int,
+  pub readonly riders: Size,
+  pub readonly served: Size,
+} where served <= riders
+
+pub Outcome is store.Row
 
 pub fn Outcome.fits(self, map: StreetMap, terms: Terms) -> Bool {
   @stops.size <= terms.max_stops
@@ -18,16 +27,21 @@ pub fn Outcome.fits(self, map: StreetMap, terms: Terms) -> Bool {
     and @stops.all(stop => stop < map.corners.size)
 }
 
+// The route keeps the terms on this map, and the totals are those of these homes.
+pub spec fn Outcome.is_right_for(self, map: StreetMap, terms: Terms, homes: [Home]) -> Bool {
+  @stops.size <= terms.max_stops
+    and @route_seconds <= terms.max_route_minutes * 60
+    and can_run(map, terms, @stops, @route_seconds)
+    and @riders == homes.size
+    and @served == homes.count(home => can_be_served(map, @stops, home))
+    and every stop in @stops {
+      map.possible_stops.has(stop)
+        and homes.count(home => can_be_served(map, [stop], home)) >= terms.min_riders_per_stop
+    }
+}
+
 pub fn place_stops(map: StreetMap, terms: Terms, homes: [Home]) -> Outcome {
-  claim result.stops.size <= terms.max_stops
-  claim result.route_seconds <= terms.max_route_minutes * 60
-  claim can_run(map, terms, result.stops, result.route_seconds)
-  claim result.riders == homes.size
-  claim result.served == homes.count(home => can_be_served(map, result.stops, home))
-  claim every stop in result.stops {
-    map.possible_stops.has(stop)
-      and homes.count(home => can_be_served(map, [stop], home)) >= terms.min_riders_per_stop
-  }
+  claim result.is_right_for(map, terms, homes)
 
   footpaths = Footpaths.of(map)
   reach = map.possible_stops.map(corner => footpaths.toward([corner]).riders_in_reach(homes))

@@ -1,5 +1,6 @@
 // These tests break each rule in `State.rules` on purpose. The routes never do, so nothing else
 // would notice if a rule were weakened or removed.
+import ./placement { place_stops }
 import ./samples { town }
 
 fn plan_by(planner: Str) -> Plan {
@@ -44,8 +45,9 @@ test "a plan's planner, terms and map never change" {
   expect not is_allowed(before, "pat", state => state.edit_plan(plan => plan.map = other_map))
 }
 
-fn closed_with(stops: List<Size>, route_seconds: Int = 0) -> Stage {
-  :closed(Outcome { stops, route_seconds, riders: 1, served: 0 })
+fn closed_with(riders: Size) -> Stage {
+  home = Home { corner: 0, max_walk_seconds: 60, avoid_stairs: false }
+  :closed(place_stops(town(), plan_by("pat").terms, List.filled(riders, home)))
 }
 
 fn state_at(stage: Stage) -> State {
@@ -59,15 +61,15 @@ fn may_move(user_id: Str, from: Stage, to: Stage) -> Bool {
 }
 
 test "a plan is closed once, by its planner, and its outcome is final" {
-  closed = closed_with([])
+  closed = closed_with(riders: 1)
   expect may_move("pat", :open, :closing) and may_move("", :closing, closed)
   expect not may_move("ann", :open, :closing) and not may_move("pat", :open, closed)
   expect not may_move("pat", :closing, :open)
-  expect not may_move(each("pat", ""), closed, each(Stage.open, :closing, closed_with([0])))
+  expect not may_move(each("pat", ""), closed, each(Stage.open, :closing, closed_with(riders: 3)))
 }
 
 test "a home can be given only to an open plan, but can always be withdrawn" {
-  before = state_at(each(Stage.closing, closed_with([])))
+  before = state_at(each(Stage.closing, closed_with(riders: 1)))
   expect not is_allowed(before, "bo", state => state.homes.put(("p", "bo"), sealed_home("bo")))
   expect not is_allowed(
     before,

@@ -1,7 +1,9 @@
 // What the planner, and anyone else who has a plan's id, is told about it.
 import json { Json }
 import ./access
+import ./placement { Outcome }
 import ./state { Plan, State }
+import ./street_map { StreetMap }
 import ./terms { Terms }
 
 pub type Status = open | closing | closed
@@ -22,6 +24,11 @@ pub data PlanView is Json {
 }
 
 pub fn plan_view(state: State, id: Str) -> PlanView {
+  claim succeeds == state.plans.has(id)
+  claim if state.plans.row(id) is some(plan) and plan.stage is :closed(outcome) {
+    succeeds and result.reports(plan.map, outcome)
+  }
+
   describe(id, access.plan(state, id), riders: state.homes.count_under(id))
 }
 
@@ -45,4 +52,17 @@ fn describe(id: Str, plan: Plan, riders: Int) -> PlanView {
       unserved: outcome.riders - outcome.served,
     }
   }
+}
+
+// The view names the outcome's stops in their order, and has its time and its totals.
+spec fn PlanView.reports(self, map: StreetMap, outcome: Outcome) -> Bool {
+  @route is some(route)
+    and route.stops.size == outcome.stops.size
+    and (every i, stop in outcome.stops { map.corners.get(stop) == route.stops[i] })
+    and route.seconds == outcome.route_seconds
+    and @riders == outcome.riders
+    and @served is some(served)
+    and @unserved is some(unserved)
+    and served == outcome.served
+    and served + unserved == @riders
 }
