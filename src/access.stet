@@ -37,10 +37,14 @@ pub fn homes_at_closing(state: State, plan_id: Str) -> List<Home> {
   })
 }
 
-// What's in each home that's saved for this plan. Only claims can call this.
+// ## What's in the saved homes
+// Only claims can call these.
+
+pub spec fn home_of(state: State, plan_id: Str, rider: Str) -> Home? {
+  sealed = try state.homes.row((plan_id, rider))
+  sealed.read(private_rows.read_as(sealed.owner))
+}
+
 pub spec fn homes_in(state: State, plan_id: Str) -> [Home] {
-  state.homes.keys_in(:under(plan_id)).filter_map(key => {
-    sealed = try state.homes.row(key)
-    sealed.read(private_rows.read_as(sealed.owner))
-  })
+  state.homes.keys_in(:under(plan_id)).filter_map(((_, rider)) => home_of(state, plan_id, rider))
 }

@@ -9,7 +9,7 @@ import ./driving
 import ./state { database, Plan, PlanName }
 import ./street_map { MapError, NamedMap, StreetMap }
 import ./terms { Terms }
-import ./views { plan_view, PlanView }
+import ./views { plan_list, plan_view, PlanList, PlanView }
 
 pub fn add_routes(edit router: http.Router<Text>) {
   router.read("GET /plans", list)
@@ -23,12 +23,8 @@ pub fn add_routes(edit router: http.Router<Text>) {
   })
 }
 
-data PlanList is Json { plans: List<PlanView> }
-
 fn list(caller: SignedIn<Text>, request: Request) -> PlanList {
-  database.read(request, state => {
-    PlanList { plans: state.plans_of(caller.id).map(id => plan_view(state, id)) }
-  })
+  database.read(request, state => plan_list(state, caller.id))
 }
 
 fn show(_: SignedIn<Text>, id: Str) -> PlanView { plan_view(database.state(), id) }

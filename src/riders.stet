@@ -7,7 +7,7 @@ import server/verbs { Verbs }
 import ./access
 import ./home { Home, WalkLimit }
 import ./placement { Outcome, place_stops }
-import ./state { database }
+import ./state { database, State }
 import ./street_map { CornerName, StreetMap, Corner }
 import ./terms { Terms }
 import ./walking { can_be_served, Footpaths, serves, Walk }
@@ -21,7 +21,7 @@ pub fn add_routes(edit router: http.Router<Text>) {
 }
 
 // `avoid_stairs` has no default, since a wrong guess could send someone up a flight of stairs.
-data NamedHome is Json { corner: CornerName, max_walk_seconds: WalkLimit, avoid_stairs: Bool }
+pub data NamedHome is Json { corner: CornerName, max_walk_seconds: WalkLimit, avoid_stairs: Bool }
 
 fn give_home(caller: SignedIn<Text>, request: Request, id: Str, given: NamedHome) -> Response {
   database.write(request, caller, (state, tx) => {
@@ -38,7 +38,10 @@ fn give_home(caller: SignedIn<Text>, request: Request, id: Str, given: NamedHome
 }
 
 fn show_home(caller: SignedIn<Text>, id: Str) -> NamedHome {
-  state = database.state()
+  home_view(database.state(), caller, id)
+}
+
+pub fn home_view(state: State, caller: SignedIn<Text>, id: Str) -> NamedHome {
   Home { corner, max_walk_seconds, avoid_stairs } = access.own_home(state, caller, id)
   NamedHome { corner: access.plan(state, id).map.corners[corner], max_walk_seconds, avoid_stairs }
 }
@@ -52,17 +55,28 @@ fn withdraw_home(caller: SignedIn<Text>, request: Request, id: Str) -> Response 
 }
 
 // `corners` runs from the rider's home to their stop.
-data WalkView { seconds: Int, corners: List<Text> }
-data Ride is Json { served: Bool, stop: Text? = none, walk: WalkView? = none }
+pub data WalkView { seconds: Int, corners: List<Text> }
+pub data Ride is Json { served: Bool, stop: Text? = none, walk: WalkView? = none }
+
+fn show_ride(caller: SignedIn<Text>, request: Request, id: Str) -> Ride {
+  database.read(request, state => ride_view(state, caller, id))
+}
 
 // Walks aren't stored. Each is worked out again in the way that it was for the plan's totals.
-fn show_ride(caller: SignedIn<Text>, request: Request, id: Str) -> Ride {
-  state = database.state()
+pub fn ride_view(state: State, caller: SignedIn<Text>, id: Str) -> Ride {
+  claim if state.plans.row(id) is some(plan)
+      and plan.stage is :closed(outcome)
+      and access.home_of(state, id, caller.id) is some(home) {
+    succeeds and result == ride(plan.map, outcome.stops, home)
+  } else {
+    fails
+  }
+
   (plan, home) = (access.plan(state, id), access.own_home(state, caller, id))
   :closed(outcome) =
     plan.stage else fail error.conflict("the stops haven't been placed yet", code: "not_closed")
 
-  request.compute(() => ride(plan.map, outcome.stops, home))
+  ride(plan.map, outcome.stops, home)
 }
 
 fn ride(map: StreetMap, stops: [Corner], home: Home) -> Ride {

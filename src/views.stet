@@ -32,6 +32,13 @@ pub fn plan_view(state: State, id: Str) -> PlanView {
   describe(id, access.plan(state, id), riders: state.homes.count_under(id))
 }
 
+pub data PlanList is Json { plans: List<PlanView> }
+
+pub fn plan_list(state: State, planner: Str) -> PlanList {
+  rows = state.plans.all_with_key(it => it.planner, planner).to_list()
+  PlanList { plans: rows.map(((id, plan)) => describe(id, plan, state.homes.count_under(id))) }
+}
+
 fn describe(id: Str, plan: Plan, riders: Int) -> PlanView {
   view = PlanView { id, name: plan.name, terms: plan.terms, status: :open, riders }
   match plan.stage {
