@@ -10,7 +10,7 @@ import server/verbs { Verbs }
 import ./access
 import ./placement { Outcome, place_stops }
 import ./state { database, State }
-import ./views
+import ./views { plan_view, PlanView }
 
 // Each job holds a plan's id, and belongs to its planner.
 data Placements {}
@@ -31,13 +31,24 @@ pub fn add_routes(edit router: http.Router<Text>) {
 
 fn close(caller: SignedIn<Text>, request: Request, id: Str) -> Response {
   database.write(request, caller, (state, tx) => {
-    var plan = access.own_plan(state, tx, id)
-    plan.check_open()
-    plan.stage = :closing
-    state.plans.put(id, plan)
+    view = stop_taking_homes(edit state, tx, id)
     Placements {}.add(edit tx, tx.user_id, id)
-    http.json_of(202, views.plan_view(state, id))
+    http.json_of(202, view)
   })
+}
+
+pub fn stop_taking_homes(edit state: State, tx: Tx, id: Str) -> PlanView {
+  claim succeeds
+    == ((old state).plans.row(id) is some(plan)
+      and plan.planner == tx.user_id
+      and plan.stage is :open)
+  claim if succeeds { state.plans.row(id)?.stage == :closing }
+
+  var plan = access.own_plan(state, tx, id)
+  plan.check_open()
+  plan.stage = :closing
+  state.plans.put(id, plan)
+  plan_view(state, id)
 }
 
 fn place(job: jobs.Job<Text>) -> Outcome? { outcome_for(database.state(), job.value) }

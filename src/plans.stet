@@ -3,10 +3,11 @@ import codec
 import error
 import json { Json }
 import server/http { Created, Reply, Request, Response, SignedIn }
+import server/saved_state { Tx }
 import server/verbs { Verbs }
 import ./access
 import ./driving
-import ./state { database, Plan, PlanName }
+import ./state { database, Plan, PlanName, State }
 import ./street_map { MapError, NamedMap, StreetMap }
 import ./terms { Terms }
 import ./views { plan_list, plan_view, PlanList, PlanView }
@@ -43,9 +44,13 @@ fn create(caller: SignedIn<Text>, request: Request, new: NewPlan) -> Response {
   id = codec.hex(Random.bytes(16))
   database.write(request, caller, (state, tx) => {
     plan = Plan { planner: tx.user_id, name: new.name, terms: new.terms, map }
-    state.plans.insert(id, plan)
-    Created(plan_view(state, id)).respond()
+    Created(add_plan(edit state, id, plan)).respond()
   })
+}
+
+pub fn add_plan(edit state: State, id: Str, take plan: Plan) -> PlanView {
+  state.plans.insert(id, plan)
+  plan_view(state, id)
 }
 
 // A plan's map can't be changed later, so a stop that no route could use is refused now.
@@ -72,9 +77,11 @@ fn bad_map(problem: MapError) -> error.Error {
 }
 
 fn delete(caller: SignedIn<Text>, request: Request, id: Str) -> Response {
-  database.write(request, caller, (state, tx) => {
-    _ = access.own_plan(state, tx, id)
-    state.remove_plan(id)
-    http.empty(204)
-  })
+  database.write(request, caller, (state, tx) => remove_own_plan(edit state, tx, id))
+}
+
+pub fn remove_own_plan(edit state: State, tx: Tx, id: Str) -> Response {
+  _ = access.own_plan(state, tx, id)
+  state.remove_plan(id)
+  http.empty(204)
 }

@@ -5,11 +5,14 @@
 import error
 import server/http { SignedIn }
 import server/private_rows { Private }
+import server/saved_state { Tx }
 import ./access
+import ./closing
 import ./home { Home }
-import ./riders { NamedHome, Ride }
-import ./state { Plan, State }
-import ./views { PlanList, PlanView }
+import ./plans
+import ./riders { NamedHome }
+import ./state { HomeKey, Plan, State }
+import ./views
 
 type Answer<T> = replied(T) | refused(error.Error)
 
@@ -78,4 +81,75 @@ pub fn home_changes_no_other_ride(
 
   if caller.id == swap.rider { return proof_only(true) }
   swap.changes_no_answer(edit state, saved => riders.ride_view(saved, caller, id))
+}
+
+// ## Writes
+// Add a proof for each new route that changes the State.
+
+// The write gets the same reply or refusal with either home, and copies nothing of it to another
+// row.
+fn Swap.changes_no_write<T: Owned>(
+  self,
+  state: State,
+  write: fn(edit State) -> T fails error.Error,
+) -> ProofOnly<Bool> {
+  key: HomeKey = (@plan_id, @rider)
+  if not state.homes.has(key) { return proof_only(true) }
+
+  var one = copy state, other = copy state
+
+  // allow(lost-edit): these runs are only compared.
+  other.homes.put(key, Private(@rider, @other_home))
+
+  // allow(lost-edit): as above.
+  first = answer(() => write(edit one))
+  second = answer(() => write(edit other))
+  proof_only(
+    identical(first, second)
+      and (every id: Text { identical(one.plans.row(id), other.plans.row(id)) })
+      and (every at: HomeKey {
+        at == key or identical(one.homes.row(at), other.homes.row(at))
+      })
+      and one.homes.has(key) == other.homes.has(key)
+  )
+}
+
+pub fn home_changes_no_new_plan(state: State, swap: Swap, id: Str, plan: Plan) -> ProofOnly<Bool>
+    fails nothing {
+  claim result
+
+  swap.changes_no_write(state, draft => plans.add_plan(edit draft, id, plan))
+}
+
+pub fn home_changes_no_deletion(state: State, swap: Swap, tx: Tx, id: Str) -> ProofOnly<Bool>
+    fails nothing {
+  claim result
+
+  swap.changes_no_write(state, draft => plans.remove_own_plan(edit draft, tx, id))
+}
+
+pub fn home_changes_no_closing(state: State, swap: Swap, tx: Tx, id: Str) -> ProofOnly<Bool>
+    fails nothing {
+  claim result
+
+  swap.changes_no_write(state, draft => closing.stop_taking_homes(edit draft, tx, id))
+}
+
+pub fn home_changes_no_new_home(
+  state: State,
+  swap: Swap,
+  tx: Tx,
+  id: Str,
+  given: NamedHome,
+) -> ProofOnly<Bool> fails nothing {
+  claim result
+
+  swap.changes_no_write(state, draft => riders.save_home(edit draft, tx, id, given))
+}
+
+pub fn home_changes_no_withdrawal(state: State, swap: Swap, tx: Tx, id: Str) -> ProofOnly<Bool>
+    fails nothing {
+  claim result
+
+  swap.changes_no_write(state, draft => riders.remove_home(edit draft, tx, id))
 }

@@ -3,6 +3,7 @@ import error
 import json { Json }
 import server/http { Request, Response, SignedIn }
 import server/private_rows { Private }
+import server/saved_state { Tx }
 import server/verbs { Verbs }
 import ./access
 import ./home { Home, WalkLimit }
@@ -24,17 +25,32 @@ pub fn add_routes(edit router: http.Router<Text>) {
 pub data NamedHome is Json { corner: CornerName, max_walk_seconds: WalkLimit, avoid_stairs: Bool }
 
 fn give_home(caller: SignedIn<Text>, request: Request, id: Str, given: NamedHome) -> Response {
-  database.write(request, caller, (state, tx) => {
-    plan = access.plan(state, id)
-    plan.check_open()
-    corner = plan.map.corners.find(given.corner)
-      else fail error.bad_request("that corner isn't on the map", code: "unknown_corner")
+  database.write(request, caller, (state, tx) => save_home(edit state, tx, id, given))
+}
 
-    NamedHome { max_walk_seconds, avoid_stairs, .. } = given
-    home = Home { corner, max_walk_seconds, avoid_stairs }
-    state.homes.put((id, tx.user_id), Private(tx.user_id, home))
-    http.empty(204)
-  })
+pub fn save_home(edit state: State, tx: Tx, id: Str, given: NamedHome) -> Response {
+  // A home on an open plan's map is accepted, and is saved as it was given.
+  claim if state.plans.row(id) is some(plan)
+      and plan.stage is :open
+      and plan.map.corners.has(given.corner) {
+    succeeds
+      and access.home_of(state, id, tx.user_id) is some(home)
+      and plan.map.corners.get(home.corner) == given.corner
+      and home.max_walk_seconds == given.max_walk_seconds
+      and home.avoid_stairs == given.avoid_stairs
+  } else {
+    fails
+  }
+
+  plan = access.plan(state, id)
+  plan.check_open()
+  corner = plan.map.corners.find(given.corner)
+    else fail error.bad_request("that corner isn't on the map", code: "unknown_corner")
+
+  NamedHome { max_walk_seconds, avoid_stairs, .. } = given
+  home = Home { corner, max_walk_seconds, avoid_stairs }
+  state.homes.put((id, tx.user_id), Private(tx.user_id, home))
+  http.empty(204)
 }
 
 fn show_home(caller: SignedIn<Text>, id: Str) -> NamedHome {
@@ -47,11 +63,16 @@ pub fn home_view(state: State, caller: SignedIn<Text>, id: Str) -> NamedHome {
 }
 
 fn withdraw_home(caller: SignedIn<Text>, request: Request, id: Str) -> Response {
-  database.write(request, caller, (state, tx) => {
-    if not state.homes.has((id, tx.user_id)) { fail error.not_found() }
-    state.homes.remove((id, tx.user_id))
-    http.empty(204)
-  })
+  database.write(request, caller, (state, tx) => remove_home(edit state, tx, id))
+}
+
+pub fn remove_home(edit state: State, tx: Tx, id: Str) -> Response {
+  claim succeeds == (old state).homes.has((id, tx.user_id))
+  claim not state.homes.has((id, tx.user_id))
+
+  if not state.homes.has((id, tx.user_id)) { fail error.not_found() }
+  state.homes.remove((id, tx.user_id))
+  http.empty(204)
 }
 
 // `corners` runs from the rider's home to their stop.

@@ -62,6 +62,11 @@ pub fn State.plans_of(self, planner: Str) -> List<Text> {
 }
 
 pub fn State.remove_plan(edit self, id: Str) {
+  claim not @plans.has(id), @plans.differs_only_at(old @plans, id)
+  claim every key: HomeKey {
+    identical(@homes.row(key), if key.0 == id { none } else { (old @homes).row(key) })
+  }
+
   @plans.remove(id)
   _ = @homes.remove_range(:under(id))
 }
