@@ -187,6 +187,30 @@ test "a plan is placed from its own homes as they stand at closing" with scenari
   })
 }
 
+// With the road from elm to oak one way, the shuttle can leave oak only by the slow road to work.
+test "one-way streets and waits count toward the route's minutes" with scenarios {
+  with_server(() => {
+    pat = sign_up("pat")
+    minutes = each(8, 7)
+    body = town
+      .replace(`"max_route_minutes":10`, "\"max_route_minutes\":{minutes},\"seconds_per_stop\":30")
+      .replace(`"from":"oak","to":"elm",`, `"from":"elm","to":"oak","one_way":true,`)
+      .replace(`"streets":[`, `"streets":[{"from":"oak","to":"work","drive_seconds":300},`)
+
+    id = pat.post("/plans", body).text_at("id")
+    for i, corner in ["oak", "oak", "oak", "elm", "elm", "elm"] {
+      expect give_home(sign_up("rider{i}"), id, corner).status() == 204
+    }
+
+    expect close(pat, id).json_at("route")
+      == if minutes == 8 {
+        `{"stops":["elm","oak"],"seconds":480}`
+      } else {
+        `{"stops":["elm"],"seconds":150}`
+      }
+  })
+}
+
 test "only the planner closes a plan, and after that nothing changes its outcome" with scenarios {
   with_server(() => {
     pat = sign_up("pat")

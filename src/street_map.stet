@@ -56,8 +56,13 @@ pub data NamedMap is Json {
 pub type MapError = unknown_workplace | unknown_stop(Size) | repeated_stop(Size)
 
 pub fn NamedMap.numbered(self) -> StreetMap {
+  claim if succeeds { result.is_numbering_of(self) }
+
   var numbers = Map<CornerName, Corner>(), streets = List<Street>()
-  for street in @streets {
+  for done, street in @streets {
+    invariant are_in_order(numbers), streets.size == done
+    invariant every i in 0..done { streets[i].is_numbering_of(@streets[i], numbers.keys()) }
+
     NamedStreet { walk_seconds, drive_seconds, stairs, one_way, .. } = street
     from = number_corner(edit numbers, street.from)
     to = number_corner(edit numbers, street.to)
@@ -67,6 +72,9 @@ pub fn NamedMap.numbered(self) -> StreetMap {
   workplace = numbers.get(@workplace) else fail MapError.unknown_workplace
   var possible_stops = List<Corner>()
   for index, name in @possible_stops {
+    invariant possible_stops.size == index
+    invariant every i in 0..index { numbers.keys().get(possible_stops[i]) == @possible_stops[i] }
+
     stop = numbers.get(name) else fail MapError.unknown_stop(index)
     if possible_stops.has(stop) { fail MapError.repeated_stop(index) }
     possible_stops.push(stop)
@@ -77,6 +85,10 @@ pub fn NamedMap.numbered(self) -> StreetMap {
 
 // Corners are numbered in the order in which they're first mentioned.
 fn number_corner(edit numbers: Map<CornerName, Corner>, name: CornerName) -> Corner {
+  proved require are_in_order(numbers)
+  claim are_in_order(numbers), numbers.keys().get(result) == name
+  claim (old numbers).keys().is_prefix_of(numbers.keys())
+
   next = numbers.size
   numbers.get_or_insert(name, next)
 }
@@ -93,4 +105,29 @@ pub fn StreetMap.named(self) -> NamedMap {
     possible_stops: @possible_stops.map(stop => @corners[stop]),
     streets,
   }
+}
+
+// ## What numbering keeps
+
+// It's the map that the planner sent, with one number for each name.
+spec fn StreetMap.is_numbering_of(self, named: NamedMap) -> Bool {
+  @corners.all_distinct(name => name)
+    and @corners[@workplace] == named.workplace
+    and @possible_stops.size == named.possible_stops.size
+    and (every i, stop in @possible_stops { @corners[stop] == named.possible_stops[i] })
+    and @streets.size == named.streets.size
+    and every i, street in @streets { street.is_numbering_of(named.streets[i], @corners) }
+}
+
+spec fn Street.is_numbering_of(self, named: NamedStreet, corners: [CornerName]) -> Bool {
+  corners.get(@from) == named.from
+    and corners.get(@to) == named.to
+    and @walk_seconds == named.walk_seconds
+    and @drive_seconds == named.drive_seconds
+    and @stairs == named.stairs
+    and @one_way == named.one_way
+}
+
+spec fn are_in_order(numbers: Map<CornerName, Corner>) -> Bool {
+  every i, entry in numbers.entry_list() { entry.value == i }
 }
