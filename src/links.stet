@@ -42,7 +42,6 @@ pub fn Links.search(self, starts: [Corner]) -> ShortestPaths {
 
   // allow(slow-guard): there are only a few starts.
   paths = @network.shortest_paths(starts.map(start => Int(start)), @seconds)
-  prove @has_last_links(starts, paths)
   prove every corner: Int { paths.cost_spec(corner) >= 0 } by {
     @is_never_negative(starts, paths, corner)
   }
@@ -63,6 +62,7 @@ pub spec fn Links.leads(self, link: Int, from: Int, to: Int) -> Bool {
 }
 
 pub spec fn Links.are_quickest(self, starts: [Corner], paths: ShortestPaths) -> Bool {
+  opaque
   (every start in starts { paths.cost_spec(start) == 0 })
     and (every corner: Int { paths.cost_spec(corner) >= 0 })
     and @has_last_links(starts, paths)

@@ -61,6 +61,8 @@ pub fn NamedMap.numbered(self) -> StreetMap {
   var numbers = Map<CornerName, Corner>(), streets = List<Street>()
   for done, street in @streets {
     invariant are_in_order(numbers), streets.size == done
+
+    // Numbering a new corner leaves the earlier streets' corners as they were.
     invariant every i in 0..done { streets[i].is_numbering_of(@streets[i], numbers.keys()) }
 
     NamedStreet { walk_seconds, drive_seconds, stairs, one_way, .. } = street
@@ -73,6 +75,8 @@ pub fn NamedMap.numbered(self) -> StreetMap {
   var possible_stops = List<Corner>()
   for index, name in @possible_stops {
     invariant possible_stops.size == index
+
+    // Each stop so far has the number of its name.
     invariant every i in 0..index { numbers.keys().get(possible_stops[i]) == @possible_stops[i] }
 
     stop = numbers.get(name) else fail MapError.unknown_stop(index)

@@ -56,12 +56,6 @@ proof fn Paths.no_walk_is_quicker(
   if at < walk.streets.size {
     @no_walk_is_quicker(map, stops, search, home, walk, at + 1)
     prove can_take(map, home, walk.streets[at], walk.corners[at], walk.corners[at + 1])
-    prove walk.streets[at + 1..].sum(index => seconds_along(map, index)) <= walk.seconds
-    prove search.has_path(walk.corners[at + 1])
-    prove @streets.has(walk.streets[at])
-    if @streets.find(walk.streets[at]) is some(link) {
-      prove @links.leads(link, walk.corners[at + 1], walk.corners[at])
-    }
   }
 }
 
@@ -128,10 +122,6 @@ proof fn positions_are_counted(homes: [Home], passes: fn(Home) -> Bool, position
 
   if homes.is_empty() { return }
   last = homes.size - 1
-  prove every i in 0..positions.size {
-    every j in i + 1..positions.size { positions[i] < positions[j] }
-  }
-
   earlier = if passes(homes[last]) { positions[..positions.size - 1] } else { positions }
   positions_are_counted(homes[..last], passes, earlier)
 }
