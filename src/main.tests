@@ -171,6 +171,19 @@ test "closing shows the planner a route and totals, and nothing else" with scena
   })
 }
 
+test "the reply to a closing, and the planner's list, hold only the plan's view" with scenarios {
+  with_server(() => {
+    pat = sign_up("pat")
+    id = plan_with_riders(pat)
+    open = pat.get("/plans/{id}").json_at("")
+    expect pat.get("/plans").json_at("plans") == "[{open}]"
+    expect pat.post("/plans/{id}/close", "").json_at("") == open.replace(`"open"`, `"closing"`)
+
+    closed = closed_plan(pat, id).json_at("")
+    expect pat.get("/plans").json_at("plans") == "[{closed}]"
+  })
+}
+
 test "a plan is placed from its own homes as they stand at closing" with scenarios {
   with_server(() => {
     pat = sign_up("pat")
