@@ -1,7 +1,7 @@
 // Picks and swaps stops to serve more riders.
 //
 // It's told only which riders can reach each stop, and not where they live or how far they'd walk.
-// So nothing else about a rider can show in the route.
+// So nothing else about a rider can show in the route. NOTES.md says how much that still can be.
 import bitset { BitSet }
 import ./driving { Drives, Stop }
 import ./ordering { is_allowed, quickest_route, Route }

@@ -1,7 +1,7 @@
 // Proves that what others are told doesn't depend on what's in a home. Nothing calls this code.
 //
-// So a home can reach them only through the outcome that's saved at closing. Each handler only
-// passes its inputs to a function that's named here, so put any new logic in those.
+// So a home can reach them only through the outcome that's saved at closing. Each handler reaches
+// the State only through a function that's named here, so put any new logic in those.
 import error
 import server/http { SignedIn }
 import server/private_rows { Private }
