@@ -16,7 +16,7 @@
   - Neither says whose corner it is, but the planner may know who entered, since the count of riders
     changes as each does. With few riders, the totals can also show whether one of them is served.
 
-  Preventing it would mean serving fewer people, since no one rider could decide where a stop goes.
+  Preventing it would mean serving fewer people, so that no one rider decides where a stop goes.
 - **Who counts as a commuter?** The spec has no staff list, so anyone with an account and the plan's
   id may give a home. A planner who makes up riders can do the above under any minimum, and learn
   from the totals whether a real rider can reach a stop. Preventing that takes accounts that someone
