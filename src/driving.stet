@@ -102,6 +102,7 @@ proof fn search_finds_drives(
   claim can_drive(map, from, to, paths.cost_spec(to))
   decreases paths.cost_spec(to)
 
+  roads.is_never_negative([from], paths, to)
   prove every link in 0..roads.ends.size {
     every previous: Corner {
       if roads.is_last_link(paths, link, previous, to) {

@@ -41,12 +41,7 @@ pub fn Links.search(self, starts: [Corner]) -> ShortestPaths {
   claim @are_quickest(starts, result)
 
   // allow(slow-guard): there are only a few starts.
-  paths = @network.shortest_paths(starts.map(start => Int(start)), @seconds)
-  prove every corner: Int { paths.cost_spec(corner) >= 0 } by {
-    @is_never_negative(starts, paths, corner)
-  }
-
-  paths
+  @network.shortest_paths(starts.map(start => Int(start)), @seconds)
 }
 
 // The quickest way from each corner to `end`.
@@ -62,9 +57,7 @@ pub spec fn Links.leads(self, link: Int, from: Int, to: Int) -> Bool {
 }
 
 pub spec fn Links.are_quickest(self, starts: [Corner], paths: ShortestPaths) -> Bool {
-  opaque
   (every start in starts { paths.cost_spec(start) == 0 })
-    and (every corner: Int { paths.cost_spec(corner) >= 0 })
     and @has_last_links(starts, paths)
     and @has_no_shortcut(paths)
 }
@@ -99,8 +92,8 @@ spec fn Links.has_no_shortcut(self, paths: ShortestPaths) -> Bool {
 }
 
 // A corner below zero would come after a lower one, and so on without end.
-proof fn Links.is_never_negative(self, starts: [Corner], paths: ShortestPaths, corner: Int) {
-  require @has_last_links(starts, paths), every start in starts { paths.cost_spec(start) == 0 }
+pub proof fn Links.is_never_negative(self, starts: [Corner], paths: ShortestPaths, corner: Int) {
+  require @are_quickest(starts, paths)
   claim paths.cost_spec(corner) >= 0
   decreases paths.cost_spec(corner) - Int.min_value()
 

@@ -86,6 +86,7 @@ proof fn Paths.has_walk(self, map: StreetMap, stops: [Corner], search: ShortestP
       }
     }
   } by {
+    @links.is_never_negative(stops, search, next)
     neighbor = Home { ..home, corner: next }
     @has_walk(map, stops, search, neighbor)
     prove every rest: Walk {
