@@ -356,6 +356,21 @@ test "leaving deletes a rider's homes, and a planner's plans with the homes in t
   })
 }
 
+test "a rider who has left isn't counted, however soon the plan closes" with scenarios {
+  with_server(() => {
+    (pat, ann) = (sign_up("pat"), sign_up("ann"))
+    id = create_plan(pat)
+    for rider in [ann, sign_up("bo"), sign_up("cy")] {
+      expect give_home(rider, id, "hill").status() == 204
+    }
+
+    // The two who are left are fewer than the plan's minimum.
+    expect ann.delete("/me").status() == 204
+    closed = close(pat, id)
+    expect closed.int_at("riders") == 2 and closed.int_at("route.stops.size") == 0
+  })
+}
+
 test "an old session needs the password to delete the account" with scenarios {
   with_server(() => {
     ann = sign_up("ann")
