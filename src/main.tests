@@ -257,6 +257,51 @@ test "when homes and two closings race, exactly the accepted homes are counted" 
   })
 }
 
+type Rider = ann | bo | cy | di
+type Action = move(Rider, is_near_oak: Bool) | withdraw(Rider) | leave(Rider) | crash
+type Actions = List<Action> where it.size <= 8
+
+// Nothing waits between the steps, so a change that's left to the background comes too late.
+test "a closing counts exactly the homes that riders were last told they have" (actions: Actions)
+    with scenarios {
+  with_server(() => {
+    pat = sign_up("pat")
+    id = create_plan(pat)
+    clients = Rider.all.map(rider => sign_up(rider.name))
+    for client in clients { expect give_home(client, id, "hill").status() == 204 }
+
+    var homes = Map.of(Rider.all, rider => (rider, true)), gone = Set<Rider>()
+    for action in actions {
+      match action {
+        :move(rider, is_near_oak) => {
+          status =
+            give_home(clients[Int(rider)], id, if is_near_oak { "hill" } else { "work" }).status()
+          expect status == if gone.has(rider) { 401 } else { 204 }
+          if status == 204 { homes[rider] = is_near_oak }
+        }
+        :withdraw(rider) => {
+          status = clients[Int(rider)].delete("/plans/{id}/home").status()
+          had_home = homes.swap_remove(rider) is not none
+          expect status == if gone.has(rider) { 401 } else if had_home { 204 } else { 404 }
+        }
+        :leave(rider) => {
+          status = clients[Int(rider)].delete("/me").status()
+          expect status == if gone.add(rider) { 204 } else { 401 }
+          _ = homes.swap_remove(rider)
+        }
+        :crash => {
+          power_loss()
+          start([])
+        }
+      }
+    }
+
+    (closed, near_oak) = (close(pat, id), homes.count((_, is_near_oak) => is_near_oak))
+    expect closed.int_at("riders") == homes.size
+    expect closed.int_at("served") == if near_oak >= 3 { near_oak } else { 0 }
+  })
+}
+
 // This runs many times, each with a different crash, power loss or disk fault.
 test "whatever fails, an acknowledged home is counted and a closing is finished" with scenarios {
   set_time_limit(5m)
