@@ -48,8 +48,8 @@
 - If no stop can be used, the plan still closes, with no stops and nobody served.
 - A rider is sent to their nearest chosen stop, and a stop has no limit on seats.
 - A rider may withdraw after closing, and then loses their ride. The totals stay as they were, since
-  a change would show whether that rider was served. One who withdraws while the plan is `closing`
-  may still be counted.
+  a change would show whether that rider was served. One who withdraws or leaves while the plan is
+  `closing` may still be counted, but never one who did so while it was open.
 - A planner may be a rider too.
 - What's deleted may stay in the data folder's files for up to a day.
 - One network address may sign up 600 accounts an hour.

@@ -4,8 +4,8 @@ import tasks
 import server/access_test { Customer }
 import server/request_search
 import server/scenarios {
-  Reply, TestClient, anonymous, as_user, becomes_true, checkpoint, day, kill, power_loss, start,
-  stored_rows, wait,
+  Reply, TestClient, anonymous, as_user, becomes_true, checkpoint, day, kill, power_loss,
+  set_disk_fault, start, stored_rows, wait,
 }
 import server/two_worlds
 import ./samples { town_json }
@@ -416,11 +416,27 @@ test "a rider who has left isn't counted, however soon the plan closes" with sce
   })
 }
 
+test "a rider's account and home are deleted together, or not at all" with scenarios {
+  with_server(() => {
+    (id, ann) = (create_plan(sign_up("pat")), sign_up("ann"))
+    expect give_home(ann, id, "hill").status() == 204
+    set_disk_fault(:full)
+    expect ann.delete("/me").status() == 507
+    expect ann.get("/plans/{id}/home").status() == 200
+
+    set_disk_fault(:ok)
+    wait(10s)
+    expect ann.delete("/me").status() == 204
+    expect stored_rows("homes").is_empty()
+  })
+}
+
 test "an old session needs the password to delete the account" with scenarios {
   with_server(() => {
     ann = sign_up("ann")
     wait(day)
     expect ann.delete("/me").status() == 403
+    expect ann.call("DELETE", "/me", `{"password":"another password"}`).status() == 403
     expect ann.call("DELETE", "/me", `{"password":"ann password"}`).status() == 204
   })
 }

@@ -71,11 +71,15 @@ pub fn State.remove_plan(edit self, id: Str) {
   _ = @homes.remove_range(:under(id))
 }
 
+pub fn State.remove_homes_of(edit self, rider: Str) {
+  for key in @homes.all_with_key(it => it.rider, rider).keys() { @homes.remove(key) }
+}
+
 // Deletes some of a removed member's data, and returns whether there may be more. It takes one plan
 // at a time, since each may have thousands of homes.
 pub fn State.remove_member(edit self, edit tx: Tx, _member_id: Str) -> Bool {
   State { plans: _, homes: _ } = self  // A new table won't compile until it's listed here.
-  for key in @homes.all_with_key(it => it.rider, tx.user_id).keys() { @homes.remove(key) }
+  @remove_homes_of(tx.user_id)
 
   ids = @plans_of(tx.user_id)
   @remove_plan(ids.first() else return false)
