@@ -19,7 +19,7 @@ rng = random.Random(1)
 this_thread = threading.local()  # Each thread keeps its connections open.
 
 
-def call(status, method, path, token=None, body=None, source="127.0.0.1"):
+def call(status, method, path, token=None, body=None, source="127.0.0.1", indent=None):
     connections = vars(this_thread)
     if source not in connections:
         connections[source] = http.client.HTTPConnection(
@@ -28,7 +28,7 @@ def call(status, method, path, token=None, body=None, source="127.0.0.1"):
     headers = {"content-type": "application/json"}
     if token:
         headers["authorization"] = f"Bearer {token}"
-    connection.request(method, path, body and json.dumps(body), headers)
+    connection.request(method, path, body and json.dumps(body, indent=indent), headers)
     response = connection.getresponse()
     text = response.read()
     assert response.status == status, (method, path, response.status, text[:200])
@@ -117,10 +117,26 @@ def try_plan(title, planner, street_map, minutes, homes):
     timed("delete", lambda: call(204, "DELETE", plan, planner))
 
 
+def try_spelling(planner, letter, indent):
+    """Sends the most streets, with the longest names in this letter, as Python writes JSON."""
+    def name(number):
+        return letter * (95 // len(letter.encode())) + f"{number:05}"
+
+    streets = [{"from": name(i), "to": name(i + 1), "walk_seconds": 86_400, "drive_seconds": 86_400,
+                "stairs": False, "one_way": False} for i in range(50_000)]
+    stops = [name(i) for i in range(500)]
+    street_map = {"workplace": name(0), "possible_stops": stops, "streets": streets}
+    body = {"name": "Spelled", "terms": {"max_stops": 1, "max_route_minutes": 1}, "map": street_map}
+    plan = "/plans/" + call(201, "POST", "/plans", planner, body, indent=indent)["id"]
+    assert call(200, "GET", plan + "/map", planner) == street_map
+    call(204, "DELETE", plan, planner)
+
+
 server = subprocess.Popen([os.environ["PROGRAM"]], stdout=subprocess.PIPE)
 try:
     assert server.stdout.readline(), "the server didn't start"
     planner, *riders = timed("sign up", lambda: in_parallel(sign_up, range(RIDERS + 1)))
+    timed("a map in Cyrillic", lambda: try_spelling(planner, "ж", None))
     street_map = largest_map()
 
     try_plan("tight minutes", planner, street_map, 70, scattered_homes(riders, 1_200))
