@@ -136,7 +136,11 @@ server = subprocess.Popen([os.environ["PROGRAM"]], stdout=subprocess.PIPE)
 try:
     assert server.stdout.readline(), "the server didn't start"
     planner, *riders = timed("sign up", lambda: in_parallel(sign_up, range(RIDERS + 1)))
-    timed("a map in Cyrillic", lambda: try_spelling(planner, "ж", None))
+
+    # There's a letter of each size in UTF-8, and one that JSON always escapes.
+    timed("spellings", lambda: [try_spelling(planner, letter, indent)
+                                for letter in 'aж町𠮷"' for indent in [None, 4]])
+
     street_map = largest_map()
 
     try_plan("tight minutes", planner, street_map, 70, scattered_homes(riders, 1_200))
