@@ -17,8 +17,9 @@ pub fn add_routes(edit router: http.Router<Text>) {
   router.read("GET /plans/:id", show)
   router.write("DELETE /plans/:id", delete)
 
-  // The largest map that the types allow is about 15 MB of JSON.
-  router.with(http.Options { max_body: 20_000_000, cpu: 2s }, group => {
+  // The largest map is 15 MB of compact JSON. It's 42 MB if it's indented, and its names aren't
+  // ASCII and are escaped.
+  router.with(http.Options { max_body: 45_000_000, cpu: 2s }, group => {
     group.write("POST /plans", create)
     group.read("GET /plans/:id/map", show_map)
   })
