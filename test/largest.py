@@ -14,6 +14,7 @@ import time
 from concurrent.futures import ThreadPoolExecutor
 
 RIDERS = int(sys.argv[1]) if len(sys.argv) > 1 else 1_000
+MOST_SECONDS_TO_CLOSE = 30  # This leaves room for a slow machine.
 SIDE = 158  # A grid of this size has 49,612 streets.
 rng = random.Random(1)
 this_thread = threading.local()  # Each thread keeps its connections open.
@@ -93,12 +94,13 @@ def try_plan(title, planner, street_map, minutes, homes):
 
     def close():
         call(202, "POST", plan + "/close", planner)
-        for _ in range(3_000):
+        deadline = time.monotonic() + MOST_SECONDS_TO_CLOSE
+        while time.monotonic() < deadline:
             view = call(200, "GET", plan, planner)
             if view["status"] == "closed":
                 return view
             time.sleep(0.1)
-        sys.exit("the plan didn't close")
+        sys.exit("the plan didn't close in time")
 
     view = timed("close", close)
     route = view["route"]
@@ -115,6 +117,23 @@ def try_plan(title, planner, street_map, minutes, homes):
             assert ride["walk"]["seconds"] <= homes[rider]["max_walk_seconds"]
 
     timed("delete", lambda: call(204, "DELETE", plan, planner))
+
+
+def try_spokes(planner, riders, near_count, minutes):
+    """Each stop has its own road to work. The far ones have more riders, so the search is drawn to
+    thousands of swaps that would take too long."""
+    stops = [f"stop {i}" for i in range(500)]
+    near, far = stops[:near_count], stops[near_count:]
+    streets = [{"from": stop, "to": "work", "walk_seconds": 600,
+                "drive_seconds": rng.randint(55, 65) if stop in near else rng.randint(66, 200)}
+               for stop in stops]
+
+    # One rider can walk to every stop, which makes up the minimum.
+    homes = homes_at_stops(riders[:near_count + 2 * len(far)], near + far + far)
+    homes[riders[-1]] = {"corner": "work", "max_walk_seconds": 600, "avoid_stairs": False}
+    street_map = {"workplace": "work", "possible_stops": stops,
+                  "streets": [{**street, "stairs": False, "one_way": False} for street in streets]}
+    try_plan(f"{near_count} short spokes in {minutes} minutes", planner, street_map, minutes, homes)
 
 
 def try_spelling(planner, letter, indent):
@@ -149,6 +168,8 @@ try:
     # This is the search's worst case, since only a route's time can tell two swaps apart.
     tied = homes_at_stops(riders, street_map["possible_stops"])
     try_plan("every stop ties", planner, street_map, 1_440, tied)
+
+    try_spokes(planner, riders, 80, 26)
 finally:
     server.kill()
     server.wait()
