@@ -83,6 +83,9 @@ fn Problem.best_step(self, usable: [Stop], current: Choice) -> Choice? {
   claim if result is some(choice) { is_allowed(@drives, @terms, choice.route) }
   claim if result is some(choice) { @has_enough_riders(choice.route.stops) }
 
+  // Ordering stops is slow, and there are thousands of moves, so a step does it at most once.
+  claim quickest_route.calls.size <= 1
+
   var best: Choice? = none
   for move in @moves(usable, current.route.stops).sorted_by(move => move.rank()) {
     to_beat = best else current

@@ -169,7 +169,10 @@ try:
     tied = homes_at_stops(riders, street_map["possible_stops"])
     try_plan("every stop ties", planner, street_map, 1_440, tied)
 
+    # These limits go from ruling out a twelfth stop to allowing a few far ones.
     try_spokes(planner, riders, 80, 26)
+    for _ in range(3):
+        try_spokes(planner, riders, rng.randint(20, 200), rng.randint(22, 28))
 finally:
     server.kill()
     server.wait()
