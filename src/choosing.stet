@@ -4,7 +4,7 @@
 // So nothing else about a rider can show in the route. NOTES.md says how much that still can be.
 import bitset { BitSet }
 import ./driving { Drives, Stop }
-import ./ordering { is_allowed, quickest_route, Route }
+import ./ordering { Gaps, is_allowed, quickest_route, Route }
 import ./terms { Terms }
 
 // `reach[stop]` is the riders who can walk to that stop.
@@ -27,107 +27,91 @@ pub fn choose_route(problem: Problem) -> Route {
   claim is_allowed(problem.drives, problem.terms, result)
   claim problem.has_enough_riders(result.stops)
 
-  usable = problem.usable_stops()
-  var best = Choice { route: Route { stops: [], seconds: 0 }, served: 0 }, untried = copy usable
-  for _ in 0..tries {
-    invariant problem.has_enough_riders(untried) and problem.has_enough_riders(best.route.stops)
+  // Ordering stops is slow, and the search tries thousands of choices, so only the last is ordered.
+  claim quickest_route.calls.size <= 1
 
-    first = untried.first() else break
-    route = quickest_route(problem.drives, problem.terms, [first]) else panic("the stop is usable")
-    found = problem.climb(usable, Choice { route, served: problem.reach[first].count() })
-    untried.retain(stop => stop != first and not found.route.stops.has(stop))
-    if found.is_better_than(best) { best = found }
+  starts = problem.single_stops()
+  usable = starts.map(start => start.stops[0])
+  var best = Choice { stops: [], served: 0, seconds: 0 }, untried = starts
+  for _ in 0..tries {
+    invariant problem.may_choose(untried) and problem.has_enough_riders(best.stops)
+
+    first = copy (untried.first() else break)
+    found = problem.climb(usable, first)
+    untried.retain(start => start != first and not found.stops.has(start.stops[0]))
+    if found.rank() < best.rank() { best = found }
   }
 
-  best.route
+  quickest_route(problem.drives, problem.terms, best.stops) else panic("the choice was timed")
 }
 
-// The stops that enough riders can reach and that aren't too far from work, most popular first.
-fn Problem.usable_stops(self) -> List<Stop> {
-  claim @has_enough_riders(result)
+// Some stops in no order, how many riders they'd serve, and the time of their quickest route, which
+// is within the terms.
+data Choice { stops: List<Stop>, served: Int, seconds: Int }
+
+// A lower rank is better: more riders come first, then fewer stops, and then fewer seconds.
+fn Choice.rank(self) -> (Int, Int, Int) { (-@served, @stops.size, @seconds) }
+
+spec fn Problem.may_choose(self, choices: [Choice]) -> Bool {
+  every choice in choices { @has_enough_riders(choice.stops) }
+}
+
+// Each stop that enough riders can reach and that isn't too far from work, most popular first.
+fn Problem.single_stops(self) -> List<Choice> {
+  claim @may_choose(result)
 
   var stops = List<Stop>()
   for stop, riders in @reach {
     // Proofs know what a set's `list` holds, but not what its `count` is.
-    if riders.list().size < @terms.min_riders_per_stop { continue }
-    if quickest_route(@drives, @terms, [stop]) is not none { stops.push(stop) }
+    if riders.list().size >= @terms.min_riders_per_stop { stops.push(stop) }
   }
 
-  stops.sorted_by(stop => -@reach[stop].count())
-}
-
-data Choice { route: Route, served: Int }
-
-// A lower rank is better: more riders come first, and then fewer stops.
-fn Choice.rank(self) -> (Int, Int) { (-@served, @route.stops.size) }
-fn Move.rank(self) -> (Int, Int) { (-@served, @stops.size) }
-
-fn Choice.is_better_than(self, other: Choice) -> Bool {
-  (@rank(), @route.seconds) < (other.rank(), other.route.seconds)
+  @additions([], stops).sorted_by(choice => -choice.served)
 }
 
 // Each step is strictly better than the last, so this ends.
 fn Problem.climb(self, usable: [Stop], take start: Choice) -> Choice {
-  proved require is_allowed(@drives, @terms, start.route)
-  proved require @has_enough_riders(usable), @has_enough_riders(start.route.stops)
-  claim is_allowed(@drives, @terms, result.route), @has_enough_riders(result.route.stops)
+  proved require @has_enough_riders(usable), @has_enough_riders(start.stops)
+  claim @has_enough_riders(result.stops)
 
   var current = start
-  loop { current = @best_step(usable, current) else return current }
-}
-
-// Counting riders is cheap and ordering stops isn't. So this tries the most promising moves first,
-// and stops once the rest couldn't be better.
-fn Problem.best_step(self, usable: [Stop], current: Choice) -> Choice? {
-  proved require @has_enough_riders(usable), @has_enough_riders(current.route.stops)
-  claim if result is some(choice) { is_allowed(@drives, @terms, choice.route) }
-  claim if result is some(choice) { @has_enough_riders(choice.route.stops) }
-
-  // Ordering stops is slow, and there are thousands of moves, so a step does it at most once.
-  claim quickest_route.calls.size <= 1
-
-  var best: Choice? = none
-  for move in @moves(usable, current.route.stops).sorted_by(move => move.rank()) {
-    to_beat = best else current
-    if move.rank() > to_beat.rank() { break }
-
-    // A move that only ties has to be quicker. Saying so lets the ordering give up early.
-    max_seconds = if move.rank() == to_beat.rank() { some(to_beat.route.seconds - 1) } else { none }
-    route = quickest_route(@drives, @terms, move.stops, max_seconds) else continue
-    best = Choice { route, served: move.served }
+  loop {
+    moves = @moves(usable, current.stops)
+    best = moves.min_by(move => move.rank()) else return current
+    if best.rank() >= current.rank() { return current }
+    current = best
   }
-
-  best
 }
 
-// The stops that a move leads to, and how many riders they'd serve.
-data Move { stops: List<Stop>, served: Int }
-
-// Every way to add, drop or swap one stop.
-fn Problem.moves(self, usable: [Stop], chosen: [Stop]) -> List<Move> {
+// Every way to add, drop or swap one stop within the terms.
+fn Problem.moves(self, usable: [Stop], chosen: [Stop]) -> List<Choice> {
   proved require @has_enough_riders(usable), @has_enough_riders(chosen)
-  claim every move in result { @has_enough_riders(move.stops) }
+  claim @may_choose(result)
 
   others = usable.filter(stop => not chosen.has(stop))
   var moves = @additions(chosen, others)
   for dropped in chosen {
     kept = chosen.filter(stop => stop != dropped)
     moves.append(@additions(kept, others))
-    moves.push(Move { served: @riders_of(kept).count(), stops: kept })
+    seconds = Gaps.of(@drives, @terms, kept).seconds() else continue
+    moves.push(Choice { served: @riders_of(kept).count(), stops: kept, seconds })
   }
 
   moves
 }
 
-fn Problem.additions(self, kept: [Stop], others: [Stop]) -> List<Move> {
+// Every way to add one of `others` within the terms.
+fn Problem.additions(self, kept: [Stop], others: [Stop]) -> List<Choice> {
   proved require @has_enough_riders(kept), @has_enough_riders(others)
-  claim every move in result { @has_enough_riders(move.stops) }
+  claim @may_choose(result)
 
-  riders = @riders_of(kept)
+  if kept.size >= @terms.max_stops { return [] }
+  (riders, gaps) = (@riders_of(kept), Gaps.of(@drives, @terms, kept))
   served = riders.count()
-  others.map(stop => {
+  others.filter_map(stop => {
+    seconds = try gaps.seconds_with(stop)
     gained = @reach[stop].count() - @reach[stop].count_shared(riders)
-    Move { stops: kept + [stop], served: served + gained }
+    Choice { stops: kept + [stop], served: served + gained, seconds }
   })
 }
 

@@ -6,24 +6,23 @@ import ./terms { most_stops, Terms }
 // `seconds` runs from arriving at the first stop to arriving at the workplace.
 pub data Route { stops: List<Stop>, seconds: Int }
 
-// Returns none if no order of these stops is within the terms, and takes at most `max_seconds`.
-pub fn quickest_route(
-  drives: Drives,
-  terms: Terms,
-  stops: [Stop],
-  max_seconds: Int? = none,
-) -> Route? {
+// Returns none if no order of these stops is within the terms.
+pub fn quickest_route(drives: Drives, terms: Terms, stops: [Stop]) -> Route? {
   claim if result is some(route) { is_allowed(drives, terms, route) }
   claim if result is some(route) {
     every stop in route.stops { stops.has(stop) }
   }
 
   if stops.size > terms.max_stops { return none }
-  waiting = stops.size * terms.seconds_per_stop
-  limit = min(terms.max_route_minutes * 60, max_seconds else too_long)
-  order = try quickest_order(drives, stops, max_seconds: limit - waiting)
-  seconds = waiting + try driving_seconds(drives, order)
-  if seconds <= limit { Route { stops: order, seconds } } else { none }
+  order = try quickest_order(drives, stops)
+  seconds = try with_waits(terms, order.size, try driving_seconds(drives, order))
+  Route { stops: order, seconds }
+}
+
+// A route's whole time, or none if that's more than the terms allow.
+fn with_waits(terms: Terms, stop_count: Size, driving: Int) -> Int? {
+  seconds = driving + stop_count * terms.seconds_per_stop
+  if seconds <= terms.max_route_minutes * 60 { seconds } else { none }
 }
 
 fn driving_seconds(drives: Drives, order: [Stop]) -> Int? {
@@ -42,54 +41,123 @@ fn driving_seconds(drives: Drives, order: [Stop]) -> Int? {
   total
 }
 
-// Longer than any drive, and small enough to add to itself.
+// Longer than any drive, and small enough that three of them can be added up.
 const too_long = 1 << 60
 
-// This is Held and Karp's method. A set of stops is a number with a bit for each position in
-// `stops`. Partial routes that are already over `max_seconds` aren't extended.
-fn quickest_order(drives: Drives, stops: [Stop], max_seconds: Int) -> List<Stop>? {
-  require stops.size <= most_stops
-  claim if result is some(order) { order.size == stops.size }
-  claim if result is some(order) {
-    every stop in order { stops.has(stop) }
-  }
+// The drive to a position in `stops`. The one past the last is the workplace.
+fn drive_to(drives: Drives, from: Stop, stops: [Stop], to: Size) -> Int {
+  drive = if to == stops.size { drives.to_workplace[from] } else { drives.between[from][stops[to]] }
+  drive else too_long
+}
 
-  n = stops.size
-  legs = List.filled_by(n * n, i => drives.between[stops[i % n]][stops[i / n]] else too_long)
+// The drive from a position in `stops`. The one past the last is the route's start, which may be
+// anywhere.
+fn drive_from(drives: Drives, stops: [Stop], from: Size, to: Stop) -> Int {
+  if from == stops.size { 0 } else { drives.between[stops[from]][to] else too_long }
+}
 
-  // `least[set * n + first]` is the least time from `first`, through the rest of `set`, to work.
-  var least = List.filled(n << n, too_long)
-  for i, stop in stops {
-    least[(1 << i) * n + i] = drives.to_workplace[stop] else too_long
-  }
+// This is Held and Karp's method, for the places 0 to n - 1 and an end, which is n. A set of places
+// is a number with a bit for each. The result's `[set * (n + 1) + first]` is the least time from
+// `first`, through the rest of `set`, to the end. The empty set's `first` is the end itself.
+fn least_times(n: Size, leg: fn(Size, Size) -> Int) -> List<Int> {
+  require n <= most_stops
 
-  for set in 1..1 << n {
-    for first in 0..n {
-      rest = least[set * n + first]
-      if rest > max_seconds { continue }
+  legs = List.filled_by((n + 1) * n, i => leg(i % n, i / n))
+  var least = List.filled((n + 1) << n, too_long)
+  least[n] = 0
+  for set in 0..1 << n {
+    for first in 0..=n {
+      rest = least[set * (n + 1) + first]
+      if rest >= too_long { continue }
       for earlier in 0..n {
         if (set & (1 << earlier)) != 0 { continue }
-        at = (set | (1 << earlier)) * n + earlier
+        at = (set | (1 << earlier)) * (n + 1) + earlier
         least[at] = min(least[at], legs[first * n + earlier] + rest)
       }
     }
   }
 
+  least
+}
+
+fn times_to_work(drives: Drives, stops: [Stop]) -> List<Int> {
+  least_times(stops.size, (from, to) => drive_to(drives, stops[from], stops, to))
+}
+
+// Returns none if the shuttle can't drive through these stops in any order.
+fn quickest_order(drives: Drives, stops: [Stop]) -> List<Stop>? {
+  claim if result is some(order) { order.size == stops.size }
+  claim if result is some(order) {
+    every stop in order { stops.has(stop) }
+  }
+
   // Go through the table from the whole set down, taking the best next stop each time.
-  var order = List<Stop>(), left = (1 << n) - 1, previous: Size? = none
+  (n, least) = (stops.size, times_to_work(drives, stops))
+  var order = List<Stop>(), left = (1 << n) - 1, previous = n
   for _ in 0..n {
     times = List.filled_by(n, next => {
-      least[left * n + next] + if previous is some(from) { legs[next * n + from] } else { 0 }
+      drive_from(drives, stops, previous, stops[next]) + least[left * (n + 1) + next]
     })
 
     next = times.find_min_by(time => time) else panic("there's at least one stop")
-    if times[next] > max_seconds { return none }
+    if times[next] >= too_long { return none }
     order.push(stops[next])
     left -= 1 << next
     previous = next
   }
 
   order
+}
+
+// ## One more stop
+// Ordering twelve stops takes half a million steps, and a search has thousands of swaps to time.
+// This does that work once for the stops that they share, and then each takes about 150.
+
+// `around[before * (n + 1) + after]` is the least drive through all n `stops`, without the leg from
+// the position `before` to `after`. That's the gap into which another stop could go.
+pub type Gaps { drives: read Drives, terms: Terms, stops: [Stop], around: List<Int> }
+
+pub fn Gaps.of(drives: Drives, terms: Terms, stops: [Stop]) -> Gaps {
+  require stops.size < terms.max_stops
+
+  n = stops.size
+  from_start = least_times(n, (to, from) => drive_from(drives, stops, from, stops[to]))
+  to_work = times_to_work(drives, stops)
+  var around = List.filled((n + 1) * (n + 1), too_long)
+  for earlier in 0..1 << n {
+    later = (1 << n) - 1 - earlier
+    for before in 0..=n {
+      so_far = from_start[earlier * (n + 1) + before]
+      if so_far >= too_long { continue }
+      for after in 0..=n {
+        at = before * (n + 1) + after
+        around[at] = min(around[at], so_far + to_work[later * (n + 1) + after])
+      }
+    }
+  }
+
+  Gaps { drives, terms, stops, around }
+}
+
+// The seconds of the quickest route through the stops, or none if it isn't within the terms.
+pub fn Gaps.seconds(self) -> Int? {
+  n = @stops.size
+  with_waits(@terms, n, @around[n * (n + 1)..].min() else panic("there's a gap at the start"))
+}
+
+// The same with one more stop.
+pub fn Gaps.seconds_with(self, added: Stop) -> Int? {
+  n = @stops.size
+  onward = List.filled_by(n + 1, after => drive_to(@drives, added, @stops, after))
+  var least = too_long
+  for before in 0..=n {
+    inward = drive_from(@drives, @stops, before, added)
+    for after, drive in onward {
+      least = min(least, @around[before * (n + 1) + after] + inward + drive)
+    }
+  }
+
+  with_waits(@terms, n + 1, least)
 }
 
 // ## What the planner allows

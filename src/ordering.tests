@@ -38,7 +38,32 @@ test "a route is as quick as the best of all orders" (seed: u64) {
   if found is some(route) {
     expect route.stops.sorted() == stops
     expect model.route_seconds(map, terms, route.stops) == route.seconds
-    expect quickest_route(Drives.of(map), terms, stops, route.seconds) == route
-    expect quickest_route(Drives.of(map), terms, stops, route.seconds - 1) is none
   }
+}
+
+test "some stops' gaps give the time of the best of all orders, with any one more" (seed: u64) {
+  var rng = random.new(seed)
+  (map, terms) = (random_map(edit rng), Terms { ..random_terms(edit rng), max_stops: 5 })
+  var stops = copy map.possible_stops
+  rng.shuffle(edit stops)
+  (drives, count) = (Drives.of(map), rng.below(5))
+  kept = stops[..count]
+  gaps = Gaps.of(drives, terms, kept)
+  expect gaps.seconds() == model.least_allowed_seconds(map, terms, kept)
+  for added in stops[count..] {
+    expect gaps.seconds_with(added) == model.least_allowed_seconds(map, terms, kept + [added])
+  }
+}
+
+test "gaps agree with ordering, up to the most stops" (seed: u64) {
+  var rng = random.new(seed)
+  drives = Drives {
+    between: List.filled_by(most_stops, _ => List.filled_by(most_stops, _ => rng.below(100))),
+    to_workplace: List.filled_by(most_stops, _ => rng.below(100)),
+  }
+
+  terms = Terms { max_stops: most_stops, max_route_minutes: 3, seconds_per_stop: 1 }
+  kept = List.filled_by(rng.below(most_stops), i => Stop(i + 1))
+  expect Gaps.of(drives, terms, kept).seconds_with(0)
+    == quickest_route(drives, terms, kept + [0])?.seconds
 }
