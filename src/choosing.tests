@@ -122,3 +122,12 @@ test "of two separate routes that serve as many, the one with fewer stops is use
 
   expect route == Route { stops: [4, 3], seconds: 600 }
 }
+
+// ## Places that are far apart
+
+test "five stops in one far village don't shut out twelve near ones" {
+  village = List.filled(5, (-29, List.filled_by(10, rider => Size(rider))))
+  near = List.filled_by(12, stop => (stop + 1, List.filled_by(9, i => Size(10 + stop * 9 + i))))
+  route = along_a_road(Terms { max_stops: 12, max_route_minutes: 30 }, village + near)
+  expect route.stops.sorted() == List.filled_by(12, stop => Stop(5 + stop))
+}
