@@ -131,3 +131,48 @@ test "five stops in one far village don't shut out twelve near ones" {
   route = along_a_road(Terms { max_stops: 12, max_route_minutes: 30 }, village + near)
   expect route.stops.sorted() == List.filled_by(12, stop => Stop(5 + stop))
 }
+
+// A town's stops either share all of its riders, or each have their own.
+fn random_town(edit rng: random.Rng, first_rider: Size) -> List<List<Size>> {
+  size = 1 + rng.below(8)
+  if rng.below(2) == 0 {
+    return List.filled(size, List.filled_by(3 + rng.below(20), i => Size(first_rider + i)))
+  }
+
+  List.filled_by(size, stop => {
+    List.filled_by(3 + rng.below(10), i => Size(first_rider + stop * 12 + i))
+  })
+}
+
+// Each town has its own road to work, and no route has time for two. So the best of all routes is
+// plain to see: it's the most popular stops of one town.
+test "the best town is served, however many others have more popular stops" (seed: u64) {
+  var rng = random.new(seed)
+  terms = Terms { max_stops: 1 + rng.below(12), max_route_minutes: 30 }
+  towns = List.filled_by(2 + rng.below(12), town => random_town(edit rng, town * 100))
+  to_work = towns.map(_ => 60 * (11 + rng.below(19)))
+  town_of =
+    List.filled_by(towns.size, town => List.filled(towns[town].size, town)).flat_map(it => it)
+  drives = Drives {
+    between: town_of.map(from => {
+      town_of.map(to => some(if from == to { 5 } else { to_work[from] + to_work[to] }))
+    }),
+    to_workplace: town_of.map(town => some(to_work[town])),
+  }
+
+  most = towns.map(stops => {
+    popular = stops.sorted_by(riders => -riders.size)
+    Set.of(popular.first_items(terms.max_stops).flat_map(riders => riders)).size
+  })
+
+  problem = Problem { drives, terms, reach: towns.flat_map(stops => stops.map(riders => BitSet.of(riders))) }
+  expect problem.riders_of(choose_route(problem).stops).count() == most.max()
+}
+
+// Each far stop has time for one near stop, and then for no other.
+test "far stops that each fit beside a near one don't shut out the rest" {
+  far = List.filled(8, (-20, List.filled_by(10, rider => Size(rider))))
+  near = List.filled_by(6, stop => (5, List.filled_by(9, i => Size(10 + stop * 9 + i))))
+  terms = Terms { max_stops: 6, max_route_minutes: 32, seconds_per_stop: 60 }
+  expect along_a_road(terms, far + near).stops.sorted() == [8, 9, 10, 11, 12, 13]
+}
