@@ -18,7 +18,9 @@ spec fn Problem.has_enough_riders(self, stops: [Stop]) -> Bool {
 }
 
 // A popular stop that's far away can use up all of the minutes, and no single swap gets away from
-// it. So the search is run several times, each from a stop that the earlier runs didn't choose.
+// it. So the search is run this many times from popular stops that the earlier runs didn't choose.
+// Those may all be far away, so it's run as often again from the best of the routes that `fill`
+// builds from every stop.
 const tries = 5
 
 // Returns a route that no single added, dropped or swapped stop would improve. It has no stops if
@@ -32,13 +34,20 @@ pub fn choose_route(problem: Problem) -> Route {
 
   starts = problem.single_stops()
   usable = starts.map(start => start.stops[0])
-  var best = Choice { stops: [], served: 0, seconds: 0 }, untried = starts
+  var best = Choice { stops: [], served: 0, seconds: 0 }, untried = copy starts
   for _ in 0..tries {
     invariant problem.may_choose(untried) and problem.has_enough_riders(best.stops)
 
     first = copy (untried.first() else break)
     found = problem.climb(usable, first)
     untried.retain(start => start != first and not found.stops.has(start.stops[0]))
+    if found.rank() < best.rank() { best = found }
+  }
+
+  var filled = starts.map(start => problem.fill(usable, start)).sorted_by(choice => choice.rank())
+  filled.dedup_by(choice => choice.rank())
+  for start in filled.first_items(tries) {
+    found = problem.climb(usable, start)
     if found.rank() < best.rank() { best = found }
   }
 
@@ -67,6 +76,25 @@ fn Problem.single_stops(self) -> List<Choice> {
   }
 
   @additions([], stops).sorted_by(choice => -choice.served)
+}
+
+// Keeps adding the stop that gains the most riders for what it costs, which is its share of the
+// seconds that are left plus its share of the stops.
+fn Problem.fill(self, usable: [Stop], take start: Choice) -> Choice {
+  proved require @has_enough_riders(usable), @has_enough_riders(start.stops)
+  claim @has_enough_riders(result.stops)
+
+  var current = start
+  loop {
+    seconds_left = @terms.max_route_minutes * 60 - current.seconds
+    stops_left = @terms.max_stops - current.stops.size
+    others = usable.filter(stop => not current.stops.has(stop))
+    gains = @additions(current.stops, others).filter(next => next.served > current.served)
+    current = gains.max_by(next => {
+      cost = F64(next.seconds - current.seconds) / F64(seconds_left + 1) + 1.0 / F64(stops_left)
+      F64(next.served - current.served) / cost
+    }) else return current
+  }
 }
 
 // Each step is strictly better than the last, so this ends.

@@ -165,7 +165,12 @@ test "the best town is served, however many others have more popular stops" (see
     Set.of(popular.first_items(terms.max_stops).flat_map(riders => riders)).size
   })
 
-  problem = Problem { drives, terms, reach: towns.flat_map(stops => stops.map(riders => BitSet.of(riders))) }
+  problem = Problem {
+    drives,
+    terms,
+    reach: towns.flat_map(stops => stops.map(riders => BitSet.of(riders))),
+  }
+
   expect problem.riders_of(choose_route(problem).stops).count() == most.max()
 }
 
