@@ -12,7 +12,8 @@
     that someone can reach b but not c, and b is that rider's corner.
   - With a minimum of 2, the planner's own home, with a limit of 7,200 s, can stand in for the two.
     The planner also draws the map, and can make its streets too long for others to walk. Each stop
-    can then be a rider's corner.
+    can then be a rider's corner. On a map of 500 corners, each 7,000 s from the workplace on foot,
+    a planner who lives at the workplace is shown the exact corners of all of 12 riders.
   - Neither says whose corner it is, but the planner may know who entered, since the count of riders
     changes as each does. With few riders, the totals can also show whether one of them is served.
 
@@ -21,6 +22,10 @@
   id may give a home. A planner who makes up riders can do the above under any minimum, and learn
   from the totals whether a real rider can reach a stop. Preventing that takes accounts that someone
   other than the planner vouches for, such as a company sign-in.
+- **May strangers reach the server?** Anyone who can may sign up, and one account's 20 largest maps
+  take about 350 MB of memory. Two or three such accounts fill a server with 1 GB, and everyone's new
+  homes and plans then get 507. A planner also can't remove made-up riders from their plan. A company
+  sign-in would settle this too. A smaller quota would only take more accounts.
 - **What do a route's minutes measure?** The spec's map has only walking times, and a shuttle doesn't
   walk. So streets have driving times too, and a route is one trip from its first stop to the
   workplace, including a wait at each stop.
