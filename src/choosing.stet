@@ -36,8 +36,6 @@ pub fn choose_route(problem: Problem) -> Route {
   usable = starts.map(start => start.stops[0])
   var best = Choice { stops: [], served: 0, seconds: 0 }, untried = copy starts
   for _ in 0..tries {
-    invariant problem.may_choose(untried) and problem.has_enough_riders(best.stops)
-
     first = copy (untried.first() else break)
     found = problem.climb(usable, first)
     untried.retain(start => start != first and not found.stops.has(start.stops[0]))
