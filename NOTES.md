@@ -23,9 +23,9 @@
   from the totals whether a real rider can reach a stop. Preventing that takes accounts that someone
   other than the planner vouches for, such as a company sign-in.
 - **May strangers reach the server?** Anyone who can may sign up, and one account's 20 largest maps
-  take about 350 MB of memory. Two or three such accounts fill a server with 1 GB, and everyone's new
-  homes and plans then get 507. A planner also can't remove made-up riders from their plan. A company
-  sign-in would settle this too. A smaller quota would only take more accounts.
+  take about 350 MB of memory. Two or three such accounts fill a server with 1 GB, and everyone's
+  new homes and plans then get 507. A planner also can't remove made-up riders from their plan. A
+  company sign-in would settle this too. A smaller quota would only take more accounts.
 - **What do a route's minutes measure?** The spec's map has only walking times, and a shuttle doesn't
   walk. So streets have driving times too, and a route is one trip from its first stop to the
   workplace, including a wait at each stop.
