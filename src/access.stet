@@ -4,7 +4,7 @@ import error
 import server/http { SignedIn }
 import server/private_rows
 import server/saved_state { Tx }
-import ./home { Home }
+import ./home { Home, Rider }
 import ./state { Plan, State }
 
 // A plan's id is its invitation, so any member who has the id may read the plan.
@@ -27,13 +27,15 @@ pub fn own_home(state: State, caller: SignedIn<Text>, plan_id: Str) -> Home {
 }
 
 // All of a plan's homes, without their riders' ids. package.stet lets only closing.stet call this.
-pub fn homes_at_closing(state: State, plan_id: Str) -> List<Home> {
+pub fn homes_at_closing(state: State, plan_id: Str) -> List<Rider> {
   require state.plans.get(plan_id)?.stage == :closing
   claim result == homes_in(state, plan_id)
 
+  planner = state.plans.get(plan_id)?.planner
   state.homes.keys_in(:under(plan_id)).map(key => {
     sealed = state.homes.get(key) else panic("the key was just listed")
-    sealed.read(private_rows.read_as(sealed.owner)) else panic("its owner can read it")
+    home = sealed.read(private_rows.read_as(sealed.owner)) else panic("its owner can read it")
+    Rider { home, is_planner: planner == key.1 }
   })
 }
 
@@ -45,6 +47,9 @@ pub spec fn home_of(state: State, plan_id: Str, rider: Str) -> Home? {
   sealed.read(private_rows.read_as(sealed.owner))
 }
 
-pub spec fn homes_in(state: State, plan_id: Str) -> [Home] {
-  state.homes.keys_in(:under(plan_id)).filter_map(((_, rider)) => home_of(state, plan_id, rider))
+pub spec fn homes_in(state: State, plan_id: Str) -> [Rider] {
+  state.homes.keys_in(:under(plan_id)).filter_map(((_, rider)) => {
+    home = try home_of(state, plan_id, rider)
+    Rider { home, is_planner: state.plans.row(plan_id)?.planner == rider }
+  })
 }

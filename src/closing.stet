@@ -65,8 +65,8 @@ fn outcome_for(state: State, id: Str) -> Outcome? {
   }
 
   plan = try state.plans.get(id)
-  homes = access.homes_at_closing(state, id)
-  outcome = cores.compute(() => place_stops(plan.map, plan.terms, homes))
+  riders = access.homes_at_closing(state, id)
+  outcome = cores.compute(() => place_stops(plan.map, plan.terms, riders))
     else fail error.unavailable("placing the stops was interrupted")
 
   some(outcome)

@@ -2,7 +2,7 @@
 import server/store
 import ./choosing { choose_route, Problem }
 import ./driving { Drives }
-import ./home { Home }
+import ./home { Rider }
 import ./ordering { allowed_route_can_run, can_run }
 import ./street_map { Corner, StreetMap }
 import ./terms { Terms }
@@ -28,22 +28,23 @@ pub fn Outcome.fits(self, map: StreetMap, terms: Terms) -> Bool {
 }
 
 // The route keeps the terms on this map, and the totals are those of these homes.
-pub spec fn Outcome.is_right_for(self, map: StreetMap, terms: Terms, homes: [Home]) -> Bool {
+pub spec fn Outcome.is_right_for(self, map: StreetMap, terms: Terms, riders: [Rider]) -> Bool {
   @stops.size <= terms.max_stops
     and @route_seconds <= terms.max_route_minutes * 60
     and can_run(map, terms, @stops, @route_seconds)
-    and @riders == homes.size
-    and @served == homes.count(home => can_be_served(map, @stops, home))
+    and @riders == riders.size
+    and @served == riders.count(rider => can_be_served(map, @stops, rider.home))
     and every stop in @stops {
       map.possible_stops.has(stop)
-        and homes.count(home => can_be_served(map, [stop], home)) >= terms.min_riders_per_stop
+        and riders.count(rider => can_be_served(map, [stop], rider.home))
+          >= terms.min_riders_per_stop
     }
 }
 
-pub fn place_stops(map: StreetMap, terms: Terms, homes: [Home]) -> Outcome {
-  claim result.is_right_for(map, terms, homes)
+pub fn place_stops(map: StreetMap, terms: Terms, riders: [Rider]) -> Outcome {
+  claim result.is_right_for(map, terms, riders)
 
-  footpaths = Footpaths.of(map)
+  (footpaths, homes) = (Footpaths.of(map), riders.map(rider => rider.home))
   reach = map.possible_stops.map(corner => footpaths.toward([corner]).riders_in_reach(homes))
   problem = Problem { drives: Drives.of(map), terms, reach }
   route = choose_route(problem)
@@ -52,6 +53,6 @@ pub fn place_stops(map: StreetMap, terms: Terms, homes: [Home]) -> Outcome {
 
   // The search's own count isn't used. A rider counts only once their walk has been checked.
   directions = footpaths.toward(stops)
-  served = homes.count(home => directions.walk_to_stop(home) is not none)
-  Outcome { stops, route_seconds: route.seconds, riders: homes.size, served }
+  served = riders.count(rider => directions.walk_to_stop(rider.home) is not none)
+  Outcome { stops, route_seconds: route.seconds, riders: riders.size, served }
 }

@@ -1,20 +1,38 @@
 import random
-import ./home { WalkLimit }
+import ./home { Home, WalkLimit }
 import ./model
-import ./samples { random_homes, random_map, random_terms, town }
+import ./samples { corner_count, random_homes, random_map, random_terms, town }
 import ./street_map { Street }
 
-data Case { map: StreetMap, terms: Terms, homes: List<Home> }
+data Case { map: StreetMap, terms: Terms, riders: List<Rider> }
 
 fn random_case(seed: u64) -> Case {
   var rng = random.new(seed)
-  Case { map: random_map(edit rng), terms: random_terms(edit rng), homes: random_homes(edit rng) }
+  (map, terms) = (random_map(edit rng), random_terms(edit rng))
+  var riders = random_homes(edit rng).map(home => Rider { home, is_planner: false })
+
+  // The planner usually rides too, and often walks further than anyone.
+  if rng.below(4) > 0 {
+    home = Home {
+      corner: rng.below(corner_count),
+      max_walk_seconds: rng.below(30),
+      avoid_stairs: false,
+    }
+
+    riders.insert(rng.below(riders.size + 1), Rider { home, is_planner: true })
+  }
+
+  Case { map, terms, riders }
 }
 
-fn Case.outcome(self) -> Outcome { place_stops(@map, @terms, @homes) }
+fn Case.served(self, stops: [Corner]) -> Int {
+  model.served(@map, stops, @riders.map(rider => rider.home))
+}
+
+fn Case.outcome(self) -> Outcome { place_stops(@map, @terms, @riders) }
 
 fn Case.has_enough_riders(self, stop: Corner) -> Bool {
-  model.served(@map, [stop], @homes) >= @terms.min_riders_per_stop
+  @served([stop]) >= @terms.min_riders_per_stop
 }
 
 test "a plan with no riders has no stops" {
@@ -34,7 +52,7 @@ test "an outcome fits only if it keeps the terms and stays on the map" {
 test "the route keeps the terms, and its totals are true" (seed: u64) {
   case = random_case(seed)
   Outcome { stops, route_seconds, riders, served } = case.outcome()
-  expect riders == case.homes.size and served == model.served(case.map, stops, case.homes)
+  expect riders == case.riders.size and served == case.served(stops)
   expect model.route_seconds(case.map, case.terms, stops) == route_seconds
   expect model.least_allowed_seconds(case.map, case.terms, stops) == route_seconds
   expect Set.of(stops).size == stops.size
@@ -45,13 +63,13 @@ test "no added or swapped stop would serve more riders, and every stop is needed
   case = random_case(seed)
   Outcome { stops, served, .. } = case.outcome()
   with_one_dropped = stops.map(dropped => stops.filter(stop => stop != dropped))
-  expect with_one_dropped.all(kept => model.served(case.map, kept, case.homes) < served)
+  expect with_one_dropped.all(kept => case.served(kept) < served)
 
   others =
     case.map.possible_stops.filter(stop => not stops.has(stop) and case.has_enough_riders(stop))
   for kept in with_one_dropped + [stops] {
     for added in others {
-      if model.served(case.map, kept + [added], case.homes) <= served { continue }
+      if case.served(kept + [added]) <= served { continue }
       expect model.least_allowed_seconds(case.map, case.terms, kept + [added]) is none
     }
   }
@@ -64,7 +82,7 @@ test "no swap that serves as many riders would make the route quicker" (seed: u6
     if stops.has(added) or not case.has_enough_riders(added) { continue }
     for dropped in stops {
       swapped = stops.filter(stop => stop != dropped) + [added]
-      if model.served(case.map, swapped, case.homes) < served { continue }
+      if case.served(swapped) < served { continue }
       if model.least_allowed_seconds(case.map, case.terms, swapped) is some(seconds) {
         expect seconds >= route_seconds
       }
@@ -75,7 +93,7 @@ test "no swap that serves as many riders would make the route quicker" (seed: u6
 // Homes are kept in the order of their riders' ids, which is the order in which they signed up.
 test "the outcome doesn't depend on which rider has which home" (seed: u64) {
   case = random_case(seed)
-  expect Case { ..case, homes: case.homes.reversed() }.outcome() == case.outcome()
+  expect Case { ..case, riders: case.riders.reversed() }.outcome() == case.outcome()
 }
 
 // ## What a route can reveal
@@ -94,8 +112,8 @@ fn line_map() -> StreetMap {
   }
 }
 
-fn home_at(corner: Corner, max_walk_seconds: WalkLimit) -> Home {
-  Home { corner, max_walk_seconds, avoid_stairs: false }
+fn home_at(corner: Corner, max_walk_seconds: WalkLimit) -> Rider {
+  Rider { home: Home { corner, max_walk_seconds, avoid_stairs: false }, is_planner: false }
 }
 
 test "a stop can be one rider's corner, if others who walk further make up the minimum" {
@@ -111,7 +129,7 @@ test "a stop can be one rider's corner, if others who walk further make up the m
 
 test "with a minimum of two, the planner's own home can draw out short walkers' corners" {
   terms = Terms { max_stops: 2, max_route_minutes: 10, min_riders_per_stop: 2 }
-  planner = home_at(3, 7_200)
+  planner = Rider { ..home_at(3, 7_200), is_planner: true }
   corner = each(0..4)
   expect place_stops(line_map(), terms, [planner, home_at(corner, 300)]).stops == [corner]
   expect place_stops(line_map(), terms, [planner, home_at(0, 300), home_at(2, 300)]).stops == [0, 2]

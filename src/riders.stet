@@ -6,7 +6,7 @@ import server/private_rows { Private }
 import server/saved_state { Tx }
 import server/verbs { Verbs }
 import ./access
-import ./home { Home, WalkLimit }
+import ./home { Home, Rider, WalkLimit }
 import ./placement { Outcome, place_stops }
 import ./state { database, State }
 import ./street_map { CornerName, StreetMap, Corner }
@@ -131,8 +131,8 @@ spec fn Ride.describes(self, map: StreetMap, walk: Walk) -> Bool {
 }
 
 // The planner's total is the number of riders who are told that they're served.
-pub proof fn total_is_those_told(map: StreetMap, terms: Terms, homes: [Home], outcome: Outcome) {
-  require outcome == place_stops(map, terms, homes)
-  require every home in homes { ride(map, outcome.stops, home) returns _ }
-  claim outcome.served == homes.count(home => ride(map, outcome.stops, home).served)
+pub proof fn total_is_those_told(map: StreetMap, terms: Terms, riders: [Rider], outcome: Outcome) {
+  require outcome == place_stops(map, terms, riders)
+  require every rider in riders { ride(map, outcome.stops, rider.home) returns _ }
+  claim outcome.served == riders.count(rider => ride(map, outcome.stops, rider.home).served)
 }

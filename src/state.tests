@@ -1,5 +1,6 @@
 // These tests break each rule in `State.rules` on purpose. The routes never do, so nothing else
 // would notice if a rule were weakened or removed.
+import ./home { Rider }
 import ./placement { place_stops }
 import ./samples { town }
 
@@ -47,7 +48,10 @@ test "a plan's planner, terms and map never change" {
 
 fn closed_with(riders: Size) -> Stage {
   home = Home { corner: 0, max_walk_seconds: 60, avoid_stairs: false }
-  :closed(place_stops(town(), plan_by("pat").terms, List.filled(riders, home)))
+  :closed(place_stops(town(), plan_by("pat").terms, List.filled(riders, Rider {
+    home,
+    is_planner: false,
+  })))
 }
 
 fn state_at(stage: Stage) -> State {
