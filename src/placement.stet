@@ -36,9 +36,20 @@ pub spec fn Outcome.is_right_for(self, map: StreetMap, terms: Terms, riders: [Ri
     and @served == riders.count(rider => can_be_served(map, @stops, rider.home))
     and every stop in @stops {
       map.possible_stops.has(stop)
+        and would_lose_ride(map, @stops, stop, riders) >= terms.min_riders_per_stop
         and riders.count(rider => can_be_served(map, [stop], rider.home))
           >= terms.min_riders_per_stop
     }
+}
+
+// How many riders, not counting the planner, would lose their ride if `stop` were taken off the
+// route.
+spec fn would_lose_ride(map: StreetMap, stops: [Corner], stop: Corner, riders: [Rider]) -> Int {
+  riders.count(rider => {
+    not rider.is_planner
+      and can_be_served(map, stops, rider.home)
+      and not can_be_served(map, stops.filter(other => other != stop), rider.home)
+  })
 }
 
 pub fn place_stops(map: StreetMap, terms: Terms, riders: [Rider]) -> Outcome {

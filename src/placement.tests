@@ -35,6 +35,18 @@ fn Case.has_enough_riders(self, stop: Corner) -> Bool {
   @served([stop]) >= @terms.min_riders_per_stop
 }
 
+// Take any one stop off, and at least the minimum of riders besides the planner lose their ride.
+fn Case.keeps_minimum(self, stops: [Corner]) -> Bool {
+  homes = @riders.filter(rider => not rider.is_planner).map(rider => rider.home)
+  served = model.served(@map, stops, homes)
+  for i in 0..stops.size {
+    lost = served - model.served(@map, stops[..i] + stops[i + 1..], homes)
+    if lost < @terms.min_riders_per_stop { return false }
+  }
+
+  true
+}
+
 test "a plan with no riders has no stops" {
   expect place_stops(town(), Terms { max_stops: 2, max_route_minutes: 10 }, [])
     == Outcome { stops: [], route_seconds: 0, riders: 0, served: 0 }
@@ -57,6 +69,11 @@ test "the route keeps the terms, and its totals are true" (seed: u64) {
   expect model.least_allowed_seconds(case.map, case.terms, stops) == route_seconds
   expect Set.of(stops).size == stops.size
   expect stops.all(stop => case.map.possible_stops.has(stop) and case.has_enough_riders(stop))
+}
+
+test "without any one stop, the minimum of riders besides the planner lose their ride" (seed: u64) {
+  case = random_case(seed)
+  expect case.keeps_minimum(case.outcome().stops)
 }
 
 test "no added or swapped stop would serve more riders, and every stop is needed" (seed: u64) {
