@@ -1,14 +1,15 @@
 // Picks and swaps stops to serve more riders.
 //
 // It's told only which riders can reach each stop, and not where they live or how far they'd walk.
-// So nothing else about a rider can show in the route. NOTES.md says how much that still can be.
+// So nothing else about a rider can show in the route. README.md says how much that still can be.
 import bitset { BitSet }
 import ./driving { Drives, Stop }
 import ./ordering { Gaps, is_allowed, quickest_route, Route }
 import ./terms { Terms }
 
-// `reach[stop]` is the riders who can walk to that stop.
-pub data Problem { drives: Drives, terms: Terms, reach: List<BitSet> }
+// `reach[stop]` is the riders who can walk to that stop. `planner` is the one, if any, who doesn't
+// count toward a stop's minimum.
+pub data Problem { drives: Drives, terms: Terms, reach: List<BitSet>, planner: Size? = none }
 
 // Each of these stops is within reach of the plan's minimum of riders.
 spec fn Problem.has_enough_riders(self, stops: [Stop]) -> Bool {
@@ -23,8 +24,8 @@ spec fn Problem.has_enough_riders(self, stops: [Stop]) -> Bool {
 // builds from every stop.
 const tries = 5
 
-// Returns a route that no single added, dropped or swapped stop would improve. It has no stops if
-// none can be used.
+// Returns a route whose every stop is needed by the minimum of riders. No single added, dropped or
+// swapped stop gives a better such route. It has no stops if none can be used.
 pub fn choose_route(problem: Problem) -> Route {
   claim is_allowed(problem.drives, problem.terms, result)
   claim problem.has_enough_riders(result.stops)
@@ -53,7 +54,7 @@ pub fn choose_route(problem: Problem) -> Route {
 }
 
 // Some stops in no order, how many riders they'd serve, and the time of their quickest route, which
-// is within the terms.
+// is within the terms. Each stop is needed by the minimum of riders.
 data Choice { stops: List<Stop>, served: Int, seconds: Int }
 
 // A lower rank is better: more riders come first, then fewer stops, and then fewer seconds.
@@ -109,7 +110,8 @@ fn Problem.climb(self, usable: [Stop], take start: Choice) -> Choice {
   }
 }
 
-// Every way to add, drop or swap one stop within the terms.
+// Every way to add, drop or swap one stop within the terms. Dropping one can't leave another with
+// fewer riders who need it.
 fn Problem.moves(self, usable: [Stop], chosen: [Stop]) -> List<Choice> {
   proved require @has_enough_riders(usable), @has_enough_riders(chosen)
   claim @may_choose(result)
@@ -126,16 +128,17 @@ fn Problem.moves(self, usable: [Stop], chosen: [Stop]) -> List<Choice> {
   moves
 }
 
-// Every way to add one of `others` within the terms.
+// Every way to add one of `others` within the terms, so that each stop is still needed enough.
 fn Problem.additions(self, kept: [Stop], others: [Stop]) -> List<Choice> {
   proved require @has_enough_riders(kept), @has_enough_riders(others)
   claim @may_choose(result)
 
   if kept.size >= @terms.max_stops { return [] }
   (riders, gaps) = (@riders_of(kept), Gaps.of(@drives, @terms, kept))
-  served = riders.count()
+  (served, needs) = (riders.count(), @needs_of(kept))
   others.filter_map(stop => {
     seconds = try gaps.seconds_with(stop)
+    if not needs.allow(@reach[stop], @terms.min_riders_per_stop) { return none }
     gained = @reach[stop].count() - @reach[stop].count_shared(riders)
     Choice { stops: kept + [stop], served: served + gained, seconds }
   })
@@ -145,4 +148,34 @@ fn Problem.riders_of(self, stops: [Stop]) -> BitSet {
   var riders = BitSet.new()
   for stop in stops { riders.add_all(@reach[stop]) }
   riders
+}
+
+// ## Who needs a stop
+// A rider needs a stop if they can reach it, and no other stop of the route.
+
+// `by_stop` has the riders who need each of some stops, besides the planner, and their number.
+// `uncounted` is those who couldn't count for one more: the planner, and all who are served.
+data Needs { by_stop: List<(BitSet, Size)>, uncounted: BitSet }
+
+fn Problem.needs_of(self, stops: [Stop]) -> Needs {
+  by_stop = stops.map(stop => {
+    var riders = copy @reach[stop]
+    riders.remove_all(@riders_and_planner(stops.filter(other => other != stop)))
+    count = riders.count()
+    (riders, count)
+  })
+
+  Needs { by_stop, uncounted: @riders_and_planner(stops) }
+}
+
+fn Problem.riders_and_planner(self, stops: [Stop]) -> BitSet {
+  var riders = @riders_of(stops)
+  if @planner is some(planner) { riders.add(planner) }
+  riders
+}
+
+// A new stop with this reach has to be needed itself, and mustn't take too many from another.
+fn Needs.allow(self, reach: BitSet, minimum: Int) -> Bool {
+  reach.count() - reach.count_shared(@uncounted) >= minimum
+    and @by_stop.all(((riders, count)) => count - riders.count_shared(reach) >= minimum)
 }

@@ -36,6 +36,10 @@ test "no stop is placed for too few riders" {
     == Route { stops: [], seconds: 0 }
 }
 
+test "a stop isn't added if too few would then need one that's already chosen" {
+  expect along_a_road(two_stops, [(1, [0, 1, 2, 3]), (2, [2, 3, 4, 5, 6])]).stops == [1]
+}
+
 // ## Ties
 // Random maps seldom have two routes that serve as many riders. These problems have many stops and
 // few riders, so most swaps tie, and drives that differ by as little as a second.
@@ -57,7 +61,13 @@ fn problem_with_ties(seed: u64) -> Problem {
   }
 
   reach = List.filled_by(stop_count, _ => BitSet.of(List.filled_by(3, _ => Size(rng.below(9)))))
-  Problem { drives, terms, reach }
+  Problem { drives, terms, reach, planner: if rng.below(2) == 0 { none } else { rng.below(9) } }
+}
+
+fn Problem.count_needing(self, stop: Stop, stops: [Stop]) -> Int {
+  @reach[stop].list().count(rider => {
+    @planner != rider and stops.count(other => @reach[other].has(rider)) == 1
+  })
 }
 
 // The least time from `first`, through all of `rest` in some order, to the workplace.
@@ -75,7 +85,7 @@ fn Problem.least_drive(self, first: Stop, rest: [Stop]) -> Int? {
 fn Problem.standing(self, stops: [Stop]) -> (Int, Int, Int)? {
   if stops.is_empty() { return (0, 0, 0) }
   if stops.size > @terms.max_stops { return none }
-  if stops.any(stop => @reach[stop].list().size < @terms.min_riders_per_stop) { return none }
+  if stops.any(stop => @count_needing(stop, stops) < @terms.min_riders_per_stop) { return none }
 
   drives = stops.filter_map(first => @least_drive(first, stops.filter(stop => stop != first)))
   seconds = (try drives.min()) + stops.size * @terms.seconds_per_stop
@@ -112,7 +122,7 @@ test "of two separate routes that serve as many, the quicker is used, whichever 
 }
 
 test "of two separate routes that serve as many, the one with fewer stops is used" {
-  route = along_a_road(Terms { max_stops: 3, max_route_minutes: 10 }, [
+  route = along_a_road(Terms { max_stops: 3, max_route_minutes: 10, min_riders_per_stop: 2 }, [
     (1, [0, 1, 2, 3]),
     (1, [0, 4, 5]),
     (1, [1, 6, 7]),

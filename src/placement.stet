@@ -27,7 +27,8 @@ pub fn Outcome.fits(self, map: StreetMap, terms: Terms) -> Bool {
     and @stops.all(stop => stop < map.corners.size)
 }
 
-// The route keeps the terms on this map, and the totals are those of these homes.
+// The route keeps the terms on this map, each stop is needed by the minimum of these riders, and
+// the totals are theirs.
 pub spec fn Outcome.is_right_for(self, map: StreetMap, terms: Terms, riders: [Rider]) -> Bool {
   @stops.size <= terms.max_stops
     and @route_seconds <= terms.max_route_minutes * 60
@@ -37,8 +38,6 @@ pub spec fn Outcome.is_right_for(self, map: StreetMap, terms: Terms, riders: [Ri
     and every stop in @stops {
       map.possible_stops.has(stop)
         and would_lose_ride(map, @stops, stop, riders) >= terms.min_riders_per_stop
-        and riders.count(rider => can_be_served(map, [stop], rider.home))
-          >= terms.min_riders_per_stop
     }
 }
 
@@ -57,13 +56,31 @@ pub fn place_stops(map: StreetMap, terms: Terms, riders: [Rider]) -> Outcome {
 
   (footpaths, homes) = (Footpaths.of(map), riders.map(rider => rider.home))
   reach = map.possible_stops.map(corner => footpaths.toward([corner]).riders_in_reach(homes))
-  problem = Problem { drives: Drives.of(map), terms, reach }
+  planner = riders.find_where(rider => rider.is_planner)
+  problem = Problem { drives: Drives.of(map), terms, reach, planner }
   route = choose_route(problem)
   stops = route.stops.map(stop => map.possible_stops[stop])
   proof allowed_route_can_run(map, problem.drives, terms, route, stops)
+
+  if stops.any(stop => count_needing(footpaths, stops, stop, riders) < terms.min_riders_per_stop) {
+    panic("the search chose a stop that too few riders need")
+  }
 
   // The search's own count isn't used. A rider counts only once their walk has been checked.
   directions = footpaths.toward(stops)
   served = riders.count(rider => directions.walk_to_stop(rider.home) is not none)
   Outcome { stops, route_seconds: route.seconds, riders: riders.size, served }
+}
+
+// This goes back to the map, so a slip in the search can't give a rider away.
+fn count_needing(footpaths: Footpaths, stops: [Corner], stop: Corner, riders: [Rider]) -> Int {
+  claim result == would_lose_ride(footpaths.map, stops, stop, riders)
+
+  others = stops.filter(other => other != stop)
+  (to_any, to_others) = (footpaths.toward(stops), footpaths.toward(others))
+  riders.count(rider => {
+    not rider.is_planner
+      and to_any.is_in_reach(rider.home)
+      and not to_others.is_in_reach(rider.home)
+  })
 }

@@ -31,10 +31,6 @@ fn Case.served(self, stops: [Corner]) -> Int {
 
 fn Case.outcome(self) -> Outcome { place_stops(@map, @terms, @riders) }
 
-fn Case.has_enough_riders(self, stop: Corner) -> Bool {
-  @served([stop]) >= @terms.min_riders_per_stop
-}
-
 // Take any one stop off, and at least the minimum of riders besides the planner lose their ride.
 fn Case.keeps_minimum(self, stops: [Corner]) -> Bool {
   homes = @riders.filter(rider => not rider.is_planner).map(rider => rider.home)
@@ -68,7 +64,7 @@ test "the route keeps the terms, and its totals are true" (seed: u64) {
   expect model.route_seconds(case.map, case.terms, stops) == route_seconds
   expect model.least_allowed_seconds(case.map, case.terms, stops) == route_seconds
   expect Set.of(stops).size == stops.size
-  expect stops.all(stop => case.map.possible_stops.has(stop) and case.has_enough_riders(stop))
+  expect stops.all(stop => case.map.possible_stops.has(stop))
 }
 
 test "without any one stop, the minimum of riders besides the planner lose their ride" (seed: u64) {
@@ -82,11 +78,13 @@ test "no added or swapped stop would serve more riders, and every stop is needed
   with_one_dropped = stops.map(dropped => stops.filter(stop => stop != dropped))
   expect with_one_dropped.all(kept => case.served(kept) < served)
 
-  others =
-    case.map.possible_stops.filter(stop => not stops.has(stop) and case.has_enough_riders(stop))
+  others = case.map.possible_stops.filter(stop => not stops.has(stop))
   for kept in with_one_dropped + [stops] {
     for added in others {
-      if case.served(kept + [added]) <= served { continue }
+      if case.served(kept + [added]) <= served or not case.keeps_minimum(kept + [added]) {
+        continue
+      }
+
       expect model.least_allowed_seconds(case.map, case.terms, kept + [added]) is none
     }
   }
@@ -96,10 +94,10 @@ test "no swap that serves as many riders would make the route quicker" (seed: u6
   case = random_case(seed)
   Outcome { stops, route_seconds, served, .. } = case.outcome()
   for added in case.map.possible_stops {
-    if stops.has(added) or not case.has_enough_riders(added) { continue }
+    if stops.has(added) { continue }
     for dropped in stops {
       swapped = stops.filter(stop => stop != dropped) + [added]
-      if case.served(swapped) < served { continue }
+      if case.served(swapped) < served or not case.keeps_minimum(swapped) { continue }
       if model.least_allowed_seconds(case.map, case.terms, swapped) is some(seconds) {
         expect seconds >= route_seconds
       }
@@ -113,9 +111,7 @@ test "the outcome doesn't depend on which rider has which home" (seed: u64) {
   expect Case { ..case, riders: case.riders.reversed() }.outcome() == case.outcome()
 }
 
-// ## What a route can reveal
-// These are the examples in NOTES.md and README.md. They show a limit of the minimum of riders, and
-// not something that's wanted. If one stops being true, rewrite those pages.
+// ## No stop for one rider
 
 // Corners a, b, c, d and the workplace are in a line, and a to d are the possible stops.
 fn line_map() -> StreetMap {
@@ -133,21 +129,27 @@ fn home_at(corner: Corner, max_walk_seconds: WalkLimit) -> Rider {
   Rider { home: Home { corner, max_walk_seconds, avoid_stairs: false }, is_planner: false }
 }
 
-test "a stop can be one rider's corner, if others who walk further make up the minimum" {
+test "a stop isn't one rider's corner just because others who walk further can reach it" {
+  (b, d) = (1, 3)
+  terms = Terms { max_stops: 2, max_route_minutes: 10 }
+  others = List.filled(2, home_at(d, 1_200)) + List.filled(3, home_at(d, 0))
+  expect place_stops(line_map(), terms, [home_at(b, 300)] + others).stops == [d]
+}
+
+test "with a minimum of two, the planner's own home draws out no short walker's corner" {
+  terms = Terms { max_stops: 2, max_route_minutes: 10, min_riders_per_stop: 2 }
+  planner = Rider { ..home_at(3, 7_200), is_planner: true }
+  expect place_stops(line_map(), terms, [planner, home_at(each(0..4), 300)]).stops.is_empty()
+  expect place_stops(line_map(), terms, [planner, home_at(0, 300), home_at(2, 300)]).stops
+    .is_empty()
+}
+
+// This is the example in README.md of what a route can still reveal.
+test "one rider can tip the choice between two stops that enough riders need" {
   (b, d) = (1, 3)
   terms = Terms { max_stops: 2, max_route_minutes: 10 }
   others = [home_at(d, 1_200), home_at(d, 1_200)]
   expect place_stops(line_map(), terms, [home_at(b, 300)] + others)
     == Outcome { stops: [b], route_seconds: 90, riders: 3, served: 3 }
-
-  // The others would have been served by a quicker route, so the stop is there for that one rider.
   expect place_stops(line_map(), terms, [home_at(b, 1_200)] + others).stops == [d]
-}
-
-test "with a minimum of two, the planner's own home can draw out short walkers' corners" {
-  terms = Terms { max_stops: 2, max_route_minutes: 10, min_riders_per_stop: 2 }
-  planner = Rider { ..home_at(3, 7_200), is_planner: true }
-  corner = each(0..4)
-  expect place_stops(line_map(), terms, [planner, home_at(corner, 300)]).stops == [corner]
-  expect place_stops(line_map(), terms, [planner, home_at(0, 300), home_at(2, 300)]).stops == [0, 2]
 }

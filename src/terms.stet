@@ -8,8 +8,8 @@ pub type StopCount = Int where 1 <= it <= most_stops
 pub type Minutes = Int where 1 <= it <= 1_440
 pub type WaitSeconds = Int where 0 <= it <= 3_600
 
-// A stop that only one rider can reach would show the planner where that rider lives. One that more
-// can reach still may, as NOTES.md explains.
+// How many riders have to need each stop. A stop that's there for only one would show the planner
+// where that rider lives.
 pub type RidersPerStop = Int where 2 <= it <= 10_000
 
 pub data Terms is Json {

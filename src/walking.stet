@@ -59,7 +59,7 @@ pub fn Footpaths.toward(self, stops: [Corner]) -> Directions {
   }
 }
 
-fn Directions.is_in_reach(self, home: Home) -> Bool {
+pub fn Directions.is_in_reach(self, home: Home) -> Bool {
   claim result == can_be_served(@footpaths.map, @stops, home)
 
   search = if home.avoid_stairs { @step_free } else { @all }

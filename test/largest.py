@@ -128,9 +128,9 @@ def try_spokes(planner, riders, near_count, minutes):
                 "drive_seconds": rng.randint(55, 65) if stop in near else rng.randint(66, 200)}
                for stop in stops]
 
-    # One rider can walk to every stop, which makes up the minimum.
-    homes = homes_at_stops(riders[:near_count + 2 * len(far)], near + far + far)
-    homes[riders[-1]] = {"corner": "work", "max_walk_seconds": 600, "avoid_stairs": False}
+    # A near stop has just the minimum of riders, and the far ones have one more while riders last.
+    places = 2 * near + [stop for stop in far for _ in range(3)]
+    homes = homes_at_stops(riders[:len(places)], places)
     street_map = {"workplace": "work", "possible_stops": stops,
                   "streets": [{**street, "stairs": False, "one_way": False} for street in streets]}
     try_plan(f"{near_count} short spokes in {minutes} minutes", planner, street_map, minutes, homes)
