@@ -15,6 +15,8 @@ None.
    planner can't compare one result with another to find me, unless I enter another of their plans.
 6. Nobody else can change my home, and it's deleted when I withdraw it, when I leave, or when the
    plan is deleted.
+7. With join codes set, nobody joins without one, and no code ever makes two accounts.
+8. No join code appears in a reply or the log.
 
 ## Other rules
 - A street takes as long to walk either way. `one_way` binds only the shuttle, and `stairs` only riders.
@@ -36,4 +38,10 @@ None.
 - Any member who has a plan's id may give a home.
 - A plan that closed before there was a rule 4 keeps its route, totals and rides.
 - What's deleted may stay in the data folder's files for up to a day.
+- A join's code is checked before its name and password, so only someone with a good code can learn
+  from a join that a name is taken. A body that has no code as text gets `bad_code` too.
+- A used code stays used if it's taken out of the file and put back, or the server runs for a while
+  without `JOIN_CODES`. A code that's sent while there's no such setting isn't used up.
+- A code's 16 characters are Unicode characters, not bytes. The server doesn't start if the file
+  isn't UTF-8, or if `JOIN_CODES` is set but empty.
 - One network address may sign up 600 accounts an hour.
