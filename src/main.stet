@@ -13,6 +13,7 @@ import server/saved_state
 import ./access
 import ./accounts
 import ./closing
+import ./join_codes
 import ./plans
 import ./privacy
 import ./riders
@@ -35,6 +36,7 @@ fn sign_in(request: http.SignInRequest) -> auth.SignIn<Text> {
 }
 
 // HOSTS lists the names that the server answers to, and DATA is the folder for its data.
+// JOIN_CODES names the file of codes that people join with.
 fn main() {
   system.private_file_modes()  // so that this machine's other users can't read what it saves
   host = settings.host("HOST") else "127.0.0.1"
@@ -45,7 +47,8 @@ fn main() {
 
   // Check the settings first, since opening the data may upgrade it, and that can't be undone.
   http_config.validate(host)
-  with saved_state.Store = database.open() {
+  admission = join_codes.read_admission()
+  with saved_state.Store = database.open(), settings.Given = settings.give(admission) {
     // Up to four cores serve requests. They share what's provided above, and each has its own
     // copy of anything that's created inside this call.
     cores.each(config.core_count(port), _ => {

@@ -51,6 +51,9 @@ pub type State {
 
   // Any module can count, save and remove these, but only access.stet can look inside one.
   pub homes: store.Table<HomeKey, Private<Home>, store.InMemory, HomeIndexes> = store.Table(),
+
+  // The hashes of the join codes that have made an account. They name no member, and outlast them.
+  pub used_codes: store.Table<Text, ()> = store.Table(),
 }
 
 pub State is store.Tables
@@ -78,7 +81,8 @@ pub fn State.remove_homes_of(edit self, rider: Str) {
 // Deletes some of a removed member's data, and returns whether there may be more. It takes one plan
 // at a time, since each may have thousands of homes.
 pub fn State.remove_member(edit self, edit tx: Tx, _member_id: Str) -> Bool {
-  State { plans: _, homes: _ } = self  // A new table won't compile until it's listed here.
+  // A new table won't compile until it's listed here.
+  State { plans: _, homes: _, used_codes: _ } = self
   @remove_homes_of(tx.user_id)
 
   ids = @plans_of(tx.user_id)
@@ -91,7 +95,7 @@ pub State is saved_state.Stored {
   keeps_jobs = true
 
   fn rules(before: State, after: State, edit tx: Tx) {
-    State { plans, homes } = after  // A new table won't compile until it's listed here.
+    State { plans, homes, used_codes } = after  // A new table won't compile until it's listed here.
 
     only_own_plans = plans.all_changes(before.plans, (_, old_plan, new_plan) => {
       match (old_plan, new_plan) {
@@ -151,6 +155,10 @@ pub State is saved_state.Stored {
 
     kept_homes_go_too = tx.keeps_rule("a plan's homes are removed with it", homes_go_too)
     proved require kept_homes_go_too
+
+    codes_stay_used = used_codes.all_old_rows(before.used_codes, _ => false)
+    kept_codes_stay_used = tx.keeps_rule("a used join code stays used", codes_stay_used)
+    proved require kept_codes_stay_used
 
     guard_quotas(before, after, edit tx)
   }

@@ -98,6 +98,14 @@ test "no home is kept without its plan" {
   expect not is_allowed(before, "ann", state => state.homes.put(("q", "ann"), sealed_home("ann")))
 }
 
+test "a used join code stays used" {
+  var before = sample_state()
+  before.used_codes.insert("one", ())
+  user = each("ann", "")
+  expect is_allowed(before, user, state => state.used_codes.insert("another", ()))
+  expect not is_allowed(before, user, state => state.used_codes.remove("one"))
+}
+
 test "a planner has at most 20 plans" {
   total = each(20, 21)
   expect (total == 20) == is_allowed(sample_state(), "pat", state => {
