@@ -81,10 +81,10 @@ def homes_at_stops(riders, stops):
             for i, rider in enumerate(riders)}
 
 
-def try_plan(title, planner, street_map, minutes, homes):
+def try_plan(title, planner, street_map, minutes, homes, minimum=2):
     print(f"-- {title}")
     riders = list(homes)
-    terms = {"max_stops": 12, "max_route_minutes": minutes, "min_riders_per_stop": 2}
+    terms = {"max_stops": 12, "max_route_minutes": minutes, "min_riders_per_stop": minimum}
     body = {"name": "Largest", "terms": terms, "map": street_map}
     plan = "/plans/" + timed("create", lambda: call(201, "POST", "/plans", planner, body))["id"]
     assert timed("map", lambda: call(200, "GET", plan + "/map", riders[0])) == street_map
@@ -164,6 +164,10 @@ try:
 
     try_plan("tight minutes", planner, street_map, 70, scattered_homes(riders, 1_200))
     try_plan("the longest walks", planner, street_map, 1_440, scattered_homes(riders, 7_200))
+
+    # Most stops that would serve more leave another with too few riders who need it.
+    try_plan("a high minimum", planner, street_map, 1_440, scattered_homes(riders, 2_400),
+             minimum=RIDERS // 25)
 
     # This is the search's worst case, since only a route's time can tell two swaps apart.
     tied = homes_at_stops(riders, street_map["possible_stops"])
