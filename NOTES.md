@@ -17,6 +17,11 @@ None.
    plan is deleted.
 7. With join codes set, nobody joins without one, and no code ever makes two accounts.
 8. No join code appears in a reply or the log.
+9. Only served riders hold or wait for a seat, and no trip seats more than it has seats, even if
+   bookings race or the server crashes.
+10. No seat is empty while someone waits for it, and nobody passes me in a line.
+11. Nobody else is shown my booking, stop or times. Beyond the route and totals, nothing sent to
+    others depends on my home, except through my having booked.
 
 ## Other rules
 - A street takes as long to walk either way. `one_way` binds only the shuttle, and `stairs` only riders.
@@ -29,14 +34,21 @@ None.
   then the quicker route. No single added, dropped or swapped stop gives a better one of them, but
   changing several at once may. Shorter walks don't count.
 - If no stop can be used, the plan still closes, with no stops and nobody served.
-- A rider is sent to their nearest chosen stop, and a stop has no limit on seats.
-- A rider may withdraw after closing, and then loses their ride. The totals stay as they were, since
-  a change would show whether that rider was served. One who withdraws or leaves while the plan is
-  `closing` may still be counted, but never one who did so while it was open.
+- A rider is sent to their nearest chosen stop. Seats play no part in placing stops, so a served
+  rider may find every trip full.
+- A rider may withdraw after closing, and then loses their ride, seat and wait. The totals stay as
+  they were, since a change would show whether that rider was served. One who withdraws or leaves
+  while the plan is `closing` may still be counted, but never one who did so while it was open.
 - A planner may ride in their own plan. They count in its totals and in ranking routes, but never
   toward a stop's minimum.
 - Any member who has a plan's id may give a home.
 - A plan that closed before there was a rule 4 keeps its route, totals and rides.
+- A timetable or a booking whose body has the wrong shape gets 400 before any other refusal, as a home
+  does. Any text that names no trip, even an empty one, gets `unknown_trip`.
+- `seats_taken` goes by the seats that are held before the change, even if the change itself would
+  move some of those riders to another trip.
+- Two riders who each wait for the other's full trip both go on waiting.
+- A rider with a home can read or delete their booking at any stage, even if they have none.
 - What's deleted may stay in the data folder's files for up to a day.
 - A join's code is checked before its name and password, so only someone with a good code can learn
   from a join that a name is taken. A body that has no code as text gets `bad_code` too.
