@@ -46,6 +46,18 @@ pub fn Drives.of(map: StreetMap) -> Drives {
   drives
 }
 
+// The quickest drive from each of a route's stops to the next, and from the last to the workplace.
+pub fn legs(map: StreetMap, stops: [Corner]) -> List<Int> {
+  roads = roads_of(map)
+  var seconds = List<Int>()
+  for i, from in stops {
+    (paths, to) = (roads.search([from]), stops.get(i + 1) else map.workplace)
+    seconds.push(paths.cost(to) else panic("a route can be driven"))
+  }
+
+  seconds
+}
+
 // The first possible stop from which the shuttle couldn't drive to the workplace.
 pub fn first_stranded_stop(map: StreetMap) -> Stop? {
   backward = roads_of(map).search_back(map.workplace)
