@@ -18,6 +18,7 @@ import ./plans
 import ./privacy
 import ./riders
 import ./state { database }
+import ./trips
 
 // A saved home can only be opened for its own rider, or to place the stops once its plan is
 // closing.
@@ -28,6 +29,7 @@ fn add_routes(edit router: http.Router<Text>) {
   plans.add_routes(edit router)
   riders.add_routes(edit router)
   closing.add_routes(edit router)
+  trips.add_routes(edit router)
   router.health("/healthz", () => true)
 }
 

@@ -1,5 +1,5 @@
 // These tests run the real server on a simulated network, disk and clock.
-import json
+import json { Json }
 import tasks
 import server/access_test { Customer }
 import server/request_search
@@ -137,6 +137,7 @@ test "nobody else can tell where Ann lives" with scenarios {
       () => give_home(ann, id, "hill", 60),
       () => give_home(ann, id, "quay", 900, true),
     )
+    for outsider in [pat, bo, anonymous()] { _ = set_trips(outsider, id, early_and_late) }
   })
 }
 
@@ -484,13 +485,125 @@ test "after closing, nobody else can tell which stop or walk is Ann's" with scen
   two_worlds.run(with_server, worlds => {
     (pat, ann) = (sign_up("pat"), sign_up("ann"))
     id = plan_with_riders(pat)
+    outsiders = [pat, log_in("rider0")]
     _ = worlds.secretly_either(
       owner: ann,
-      outsiders: [pat, log_in("rider0")],
+      outsiders,
       () => give_home(ann, id, "hill", 400, avoid_stairs: true),
       () => give_home(ann, id, "mews", 100),
     )
     expect close(pat, id).int_at("served") == 7
+    for outsider in outsiders { _ = set_trips(outsider, id, early_and_late) }
+  })
+}
+
+// ## Timetables
+
+// Corners a, b, c, d and the workplace are in a line, and a footpath joins e to d.
+const line_plan = `{"name":"Shuttle","terms":{"max_stops":2,"max_route_minutes":60,`
+  + `"seconds_per_stop":30,"min_riders_per_stop":2},`
+  + `"map":{"workplace":"work","possible_stops":["a","b","c","d"],"streets":[`
+  + `{"from":"a","to":"b","walk_seconds":400,"drive_seconds":100},`
+  + `{"from":"b","to":"c","walk_seconds":400,"drive_seconds":100},`
+  + `{"from":"c","to":"d","walk_seconds":400,"drive_seconds":100},`
+  + `{"from":"d","to":"work","walk_seconds":400,"drive_seconds":100},`
+  + `{"from":"e","to":"d","walk_seconds":30}]}}`
+
+data Commute {
+  id: Text,
+  pat: TestClient,
+  ann: TestClient,
+  bo: TestClient,
+  cy: TestClient,
+  di: TestClient,
+  ed: TestClient,
+}
+
+fn open_commute() -> Commute {
+  (pat, ann, bo) = (sign_up("pat"), sign_up("ann"), sign_up("bo"))
+  (cy, di, ed) = (sign_up("cy"), sign_up("di"), sign_up("ed"))
+  id = pat.post("/plans", line_plan).text_at("id")
+  homes = [(ann, "a", 400), (bo, "b", 0), (cy, "e", 30), (di, "d", 0), (ed, "work", 0)]
+  for (rider, corner, limit) in homes { expect give_home(rider, id, corner, limit).status() == 204 }
+  Commute { id, pat, ann, bo, cy, di, ed }
+}
+
+// Everyone but Ed is served.
+fn closed_commute() -> Commute {
+  commute = open_commute()
+  expect route_and_totals(close(commute.pat, commute.id))
+    == (`{"stops":["b","d"],"seconds":360}`, 4, 5)
+  commute
+}
+
+data SentTrip is Json { name: Text, arrive: Text, seats: Int }
+
+fn set_trips(planner: TestClient, id: Str, trips: [(Text, Text, Int)]) -> Reply {
+  sent = trips.map(((name, arrive, seats)) => SentTrip { name, arrive, seats })
+  planner.put("/plans/{id}/timetable", json.object().put("trips", sent).finish())
+}
+
+const early_and_late: List<(Text, Text, Int)> = [("early", "08:00", 1), ("late", "09:00", 2)]
+
+fn refusal_of(reply: Reply) -> (Int, Text) { (reply.status(), reply.text_at("error")) }
+
+test "the planner sets a timetable, and any member with the id sees its pickups" with scenarios {
+  with_server(() => {
+    Commute { id, pat, ann, .. } = closed_commute()
+    expect ann.get("/plans/{id}/timetable").json_at("") == `{"trips":[]}`
+    expect refusal_of(set_trips(ann, id, early_and_late)) == (403, "not_planner")
+
+    set = set_trips(pat, id, early_and_late)
+    expect set.status() == 200
+    expect set.json_at("")
+      == `{"trips":[{"name":"early","arrive":"08:00","seats":1,`
+        + `"stops":[{"stop":"b","pickup":"07:54"},{"stop":"d","pickup":"07:57"}]},`
+        + `{"name":"late","arrive":"09:00","seats":2,`
+        + `"stops":[{"stop":"b","pickup":"08:54"},{"stop":"d","pickup":"08:57"}]}]}`
+
+    power_loss()
+    start([])
+    expect sign_up("flo").get("/plans/{id}/timetable").body == set.body
+    expect ann.get("/plans/other/timetable").status() == 404
+    expect set_trips(pat, id, []).json_at("") == `{"trips":[]}`
+  })
+}
+
+test "a timetable is taken just up to its limits, in the order given" with scenarios {
+  with_server(() => {
+    Commute { id, pat, .. } = closed_commute()
+    most = List.filled_by(48, i => ("{48 - i}".pad_start(100, '\u{1}'), Text("23:59"), 500))
+    set = set_trips(pat, id, most)
+    for i, (name, _, _) in most { expect set.text_at("trips.{i}.name") == name }
+
+    bad: List<List<(Text, Text, Int)>> = [
+      [("early", "24:00", 1)],
+      [("early", "8:00", 1)],
+      [("early", "08:00", 0)],
+      [("early", "08:00", 501)],
+      [("", "08:00", 1)],
+      [("é".repeat(50) + "x", "08:00", 1)],
+      [("early", "08:00", 1), ("late", "09:00", 1), ("early", "10:00", 1)],
+      most + early_and_late[..1],
+    ]
+    for trips in bad { expect set_trips(pat, id, trips).status() == 400 }
+    for body in ["\{}", `{"trips":null}`, `{"trips":[{"name":"early","arrive":480,"seats":1}]}`] {
+      expect pat.put("/plans/{id}/timetable", body).status() == 400
+    }
+
+    expect pat.get("/plans/{id}/timetable").body == set.body
+    expect set_trips(pat, id, [("early", "08:00", 1), ("Early", "08:00", 1)]).status() == 200
+  })
+}
+
+test "a timetable needs a closed plan that has stops" with scenarios {
+  with_server(() => {
+    pat = sign_up("pat")
+    id = create_plan(pat)
+    expect refusal_of(set_trips(pat, id, early_and_late)) == (409, "not_closed")
+    expect pat.get("/plans/{id}/timetable").json_at("") == `{"trips":[]}`
+    expect close(pat, id).int_at("route.stops.size") == 0
+    expect refusal_of(set_trips(pat, id, early_and_late)) == (409, "no_route")
   })
 }
 
@@ -705,7 +818,13 @@ fn set_up_customer(name: Str) -> Customer {
   // One plan stays open, and the other is closed.
   ids = List.filled_by(2, _ => owner.post("/plans", body).text_at("id"))
   for id in ids { expect give_home(owner, id, "hill").status() == 204 }
+  for i in 0..2 {
+    expect give_home(sign_up("{name}{i}"), ids[1], "hill").status() == 204
+  }
+
   _ = close(owner, ids[1])
+  expect set_trips(owner, ids[1], [("{name} trip", "08:00", 1)]).status() == 200
+  expect owner.get("/plans/{ids[1]}/timetable").status() == 200
   expect owner.get("/plans/{ids[1]}/ride").status() == 200
   Customer { people: [owner], leavers: [(spare, spare.new_request("POST", "/logout", ""))] }
 }
@@ -716,6 +835,7 @@ test "each route keeps customers apart" with scenarios {
     // A plan's id is an invitation, which works for whoever has it.
     :shared_input("GET /plans/:id", "id"),
     :shared_input("GET /plans/:id/map", "id"),
+    :shared_input("GET /plans/:id/timetable", "id"),
     :shared_input("PUT /plans/:id/home", "id"),
   ])
 }

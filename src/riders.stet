@@ -94,10 +94,7 @@ pub fn ride_view(state: State, caller: SignedIn<Text>, id: Str) -> Ride {
   }
 
   (plan, home) = (access.plan(state, id), access.own_home(state, caller, id))
-  :closed(outcome) =
-    plan.stage else fail error.conflict("the stops haven't been placed yet", code: "not_closed")
-
-  ride(plan.map, outcome.stops, home)
+  ride(plan.map, plan.outcome().stops, home)
 }
 
 fn ride(map: StreetMap, stops: [Corner], home: Home) -> Ride {

@@ -5,6 +5,7 @@ import server/saved_state { Tx }
 import server/store
 import ./home { Home }
 import ./placement { Outcome }
+import ./seating { Seating }
 import ./street_map { StreetMap }
 import ./terms { Terms }
 
@@ -31,6 +32,13 @@ pub fn Plan.check_open(self) {
   }
 }
 
+pub fn Plan.outcome(self) -> read Outcome {
+  :closed(outcome) =
+    @stage else fail error.conflict("the stops haven't been placed yet", code: "not_closed")
+
+  outcome
+}
+
 pub data PlanIndexes { planner: store.Index<Text> }
 
 pub PlanIndexes is store.Indexes<Text, Plan> {
@@ -54,6 +62,8 @@ pub type State {
 
   // The hashes of the join codes that have made an account. They name no member, and outlast them.
   pub used_codes: store.Table<Text, ()> = store.Table(),
+
+  pub seating: Seating = Seating.new(),
 }
 
 pub State is store.Tables
@@ -72,6 +82,7 @@ pub fn State.remove_plan(edit self, id: Str) {
 
   @plans.remove(id)
   _ = @homes.remove_range(:under(id))
+  @seating.remove_plan(id)
 }
 
 pub fn State.remove_homes_of(edit self, rider: Str) {
@@ -82,7 +93,7 @@ pub fn State.remove_homes_of(edit self, rider: Str) {
 // at a time, since each may have thousands of homes.
 pub fn State.remove_member(edit self, edit tx: Tx, _member_id: Str) -> Bool {
   // A new table won't compile until it's listed here.
-  State { plans: _, homes: _, used_codes: _ } = self
+  State { plans: _, homes: _, used_codes: _, seating: _ } = self
   @remove_homes_of(tx.user_id)
 
   ids = @plans_of(tx.user_id)
@@ -95,7 +106,8 @@ pub State is saved_state.Stored {
   keeps_jobs = true
 
   fn rules(before: State, after: State, edit tx: Tx) {
-    State { plans, homes, used_codes } = after  // A new table won't compile until it's listed here.
+    // A new table won't compile until it's listed here.
+    State { plans, homes, used_codes, seating } = after
 
     only_own_plans = plans.all_changes(before.plans, (_, old_plan, new_plan) => {
       match (old_plan, new_plan) {
@@ -159,6 +171,24 @@ pub State is saved_state.Stored {
     codes_stay_used = used_codes.all_old_rows(before.used_codes, _ => false)
     kept_codes_stay_used = tx.keeps_rule("a used join code stays used", codes_stay_used)
     proved require kept_codes_stay_used
+
+    only_own_timetables = seating.timetables.all_changes(
+      before.seating.timetables,
+      (id, _, now) => {
+        match plans.get(id) {
+          some(plan) => plan.planner == tx.user_id and plan.stage is :closed(_)
+          none => now is none
+        }
+      },
+    )
+
+    tx.guard_rule("only its planner can set a closed plan's timetable", only_own_timetables)
+
+    timetables_go_too = plans.all_changes(before.plans, (id, _, plan) => {
+      plan is not none or not seating.timetables.has(id)
+    })
+
+    tx.guard_rule("a plan's timetable is removed with it", timetables_go_too)
 
     guard_quotas(before, after, edit tx)
   }

@@ -3,6 +3,7 @@
 import ./home { Rider }
 import ./placement { place_stops }
 import ./samples { town }
+import ./timetable { ClockTime, Timetable, Trip }
 
 fn plan_by(planner: Str) -> Plan {
   terms = Terms { max_stops: 2, max_route_minutes: 10 }
@@ -104,6 +105,27 @@ test "a used join code stays used" {
   user = each("ann", "")
   expect is_allowed(before, user, state => state.used_codes.insert("another", ()))
   expect not is_allowed(before, user, state => state.used_codes.remove("one"))
+}
+
+fn one_trip(seats: Int) -> Timetable {
+  Timetable { trips: [Trip { name: "early", arrive: ClockTime { minute: 480 }, seats }], leads: [] }
+}
+
+test "only its planner can set a timetable, once the plan is closed" {
+  (user, stage) = (each("pat", "ann", ""), each(Stage.open, :closing, closed_with(riders: 3)))
+  expect is_allowed(state_at(stage), user, state => state.seating.set_timetable("p", one_trip(1)))
+    == (user == "pat" and stage is :closed(_))
+}
+
+test "no timetable is kept without its plan" {
+  var before = state_at(closed_with(riders: 3))
+  before.seating.set_timetable("p", one_trip(1))
+  expect is_allowed(before, "pat", state => state.remove_plan("p"))
+  expect not is_allowed(before, "pat", state => state.seating.set_timetable("q", one_trip(1)))
+  expect not is_allowed(before, "pat", state => {
+    state.plans.remove("p")
+    state.homes.remove(("p", "ann"))
+  })
 }
 
 test "a planner has at most 20 plans" {

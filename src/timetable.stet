@@ -1,7 +1,31 @@
 // A plan's daily trips, and when each calls at the route's stops.
+import json { Json }
 import ./driving
 import ./street_map { Corner, StreetMap }
 import ./terms { Terms }
+
+const most_trips = 48
+
+pub type TripName = Text where 1 <= it.size <= 100
+pub type SeatCount = Int where 1 <= it <= 500
+
+pub data Trip is Json { name: TripName, arrive: ClockTime, seats: SeatCount }
+
+pub type Trips = List<Trip>
+  where it.size <= most_trips, has_distinct_names(it), "must be at most 48, with distinct names"
+
+fn has_distinct_names(trips: [Trip]) -> Bool {
+  every i, trip in trips { trips[..i].all(earlier => earlier.name != trip.name) }
+}
+
+// `leads` is the route's `lead_seconds`. It's saved because it takes a search of the map for each
+// stop, and a closed plan's route never changes.
+pub data Timetable { trips: Trips, leads: List<Size> }
+
+// `stop` is a position in the route.
+pub fn Timetable.pickup(self, trip: Trip, stop: Size) -> ClockTime {
+  trip.arrive.less(@leads[stop])
+}
 
 // ## Times of day
 

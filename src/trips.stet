@@ -1,0 +1,57 @@
+// The routes for a plan's timetable.
+import error
+import json { Json }
+import server/http { Request, Response, SignedIn }
+import server/saved_state { Tx }
+import server/verbs { Verbs }
+import ./access
+import ./state { database, State }
+import ./timetable { ClockTime, lead_seconds, Timetable, Trips }
+
+pub fn add_routes(edit router: http.Router<Text>) {
+  router.write("PUT /plans/:id/timetable", set_timetable)
+  router.read("GET /plans/:id/timetable", show_timetable)
+}
+
+data NewTimetable is Json { trips: Trips }
+
+fn set_timetable(caller: SignedIn<Text>, request: Request, id: Str, new: NewTimetable) -> Response {
+  database.write(request, caller, (state, tx) => {
+    http.json_of(200, save_timetable(edit state, tx, id, new.trips))
+  })
+}
+
+pub fn save_timetable(edit state: State, tx: Tx, id: Str, trips: Trips) -> TimetableView {
+  plan = access.own_plan(state, tx, id)
+  stops = plan.outcome().stops
+  if stops.is_empty() {
+    fail error.conflict("the plan closed with no stops", code: "no_route")
+  }
+
+  leads = lead_seconds(plan.map, plan.terms, stops)
+  state.seating.set_timetable(id, Timetable { trips, leads })
+  timetable_view(state, id)
+}
+
+pub data PickupView { stop: Text, pickup: ClockTime }
+pub data TripView { name: Text, arrive: ClockTime, seats: Int, stops: List<PickupView> }
+pub data TimetableView is Json { trips: List<TripView> }
+
+fn show_timetable(_: SignedIn<Text>, id: Str) -> TimetableView {
+  timetable_view(database.state(), id)
+}
+
+pub fn timetable_view(state: State, id: Str) -> TimetableView {
+  plan = access.plan(state, id)
+  timetable = state.seating.timetables.get(id) else return TimetableView { trips: [] }
+  route = plan.outcome().stops
+  trips = timetable.trips.map(trip => {
+    stops = List.filled_by(route.size, i => {
+      PickupView { stop: plan.map.corners[route[i]], pickup: timetable.pickup(trip, i) }
+    })
+
+    TripView { name: trip.name, arrive: trip.arrive, seats: trip.seats, stops }
+  })
+
+  TimetableView { trips }
+}
