@@ -22,6 +22,10 @@ fn has_distinct_names(trips: [Trip]) -> Bool {
 // stop, and a closed plan's route never changes.
 pub data Timetable { trips: Trips, leads: List<Size> }
 
+pub fn Timetable.trip(self, name: Str) -> read Trip? {
+  @trips.first_where(trip => trip.name == name)
+}
+
 // `stop` is a position in the route.
 pub fn Timetable.pickup(self, trip: Trip, stop: Size) -> ClockTime {
   trip.arrive.less(@leads[stop])
