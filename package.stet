@@ -10,3 +10,6 @@ limits src/main.stet
   // Only the job that places the stops may open everyone's homes.
   only src/closing may use src/access.homes_at_closing
   only src/closing may use src/placement.place_stops
+  // A booking is read only for its own rider, and made only for one who is served.
+  only src/access may use src/seating.Seating.booking
+  only src/bookings may use src/seating.Seating.book

@@ -5,7 +5,8 @@ import server/http { SignedIn }
 import server/private_rows
 import server/saved_state { Tx }
 import ./home { Home, Rider }
-import ./state { Plan, State }
+import ./seating { Booking }
+import ./state { HomeKey, Plan, State }
 
 // A plan's id is its invitation, so any member who has the id may read the plan.
 pub fn plan(state: State, id: Str) -> Plan { error.found(state.plans.get(id)) }
@@ -24,6 +25,17 @@ pub fn own_home(state: State, caller: SignedIn<Text>, plan_id: Str) -> Home {
 
   sealed = error.found(state.homes.get((plan_id, caller.id)))
   sealed.read(private_rows.read_as(caller.id)) else panic("a home is kept under its owner's id")
+}
+
+// The key of a rider's home, seat and wait. It fails unless they have a home in the plan.
+pub fn own_key(state: State, rider: Str, plan_id: Str) -> HomeKey {
+  if not state.homes.has((plan_id, rider)) { fail error.not_found() }
+  (plan_id, rider)
+}
+
+// package.stet lets no other module read a booking.
+pub fn own_booking(state: State, caller: SignedIn<Text>, plan_id: Str) -> Booking {
+  state.seating.booking(own_key(state, caller.id, plan_id))
 }
 
 // All of a plan's homes, without their riders' ids. package.stet lets only closing.stet call this.

@@ -12,6 +12,7 @@ import server/private_rows
 import server/saved_state
 import ./access
 import ./accounts
+import ./bookings
 import ./closing
 import ./join_codes
 import ./plans
@@ -30,6 +31,7 @@ fn add_routes(edit router: http.Router<Text>) {
   riders.add_routes(edit router)
   closing.add_routes(edit router)
   trips.add_routes(edit router)
+  bookings.add_routes(edit router)
   router.health("/healthz", () => true)
 }
 

@@ -137,7 +137,10 @@ test "nobody else can tell where Ann lives" with scenarios {
       () => give_home(ann, id, "hill", 60),
       () => give_home(ann, id, "quay", 900, true),
     )
-    for outsider in [pat, bo, anonymous()] { _ = set_trips(outsider, id, early_and_late) }
+    for outsider in [pat, bo, anonymous()] {
+      _ = set_trips(outsider, id, early_and_late)
+      _ = book(outsider, id, "early")
+    }
   })
 }
 
@@ -480,6 +483,7 @@ test "each rider gets their own stop and walk once the plan is closed" with scen
 }
 
 // Ann is served in both worlds, but from another corner, by another stop and with another walk.
+// She takes a seat, and another rider waits for it.
 test "after closing, nobody else can tell which stop or walk is Ann's" with scenarios {
   set_time_limit(5m)
   two_worlds.run(with_server, worlds => {
@@ -494,6 +498,8 @@ test "after closing, nobody else can tell which stop or walk is Ann's" with scen
     )
     expect close(pat, id).int_at("served") == 7
     for outsider in outsiders { _ = set_trips(outsider, id, early_and_late) }
+    expect book(ann, id, "early").status() == 200
+    for outsider in outsiders { _ = book(outsider, id, "early") }
   })
 }
 
@@ -556,9 +562,9 @@ test "the planner sets a timetable, and any member with the id sees its pickups"
     set = set_trips(pat, id, early_and_late)
     expect set.status() == 200
     expect set.json_at("")
-      == `{"trips":[{"name":"early","arrive":"08:00","seats":1,`
+      == `{"trips":[{"name":"early","arrive":"08:00","seats":1,"booked":0,"waiting":0,`
         + `"stops":[{"stop":"b","pickup":"07:54"},{"stop":"d","pickup":"07:57"}]},`
-        + `{"name":"late","arrive":"09:00","seats":2,`
+        + `{"name":"late","arrive":"09:00","seats":2,"booked":0,"waiting":0,`
         + `"stops":[{"stop":"b","pickup":"08:54"},{"stop":"d","pickup":"08:57"}]}]}`
 
     power_loss()
@@ -604,6 +610,137 @@ test "a timetable needs a closed plan that has stops" with scenarios {
     expect pat.get("/plans/{id}/timetable").json_at("") == `{"trips":[]}`
     expect close(pat, id).int_at("route.stops.size") == 0
     expect refusal_of(set_trips(pat, id, early_and_late)) == (409, "no_route")
+  })
+}
+
+// ## Bookings
+
+fn book(rider: TestClient, id: Str, trip: Str) -> Reply {
+  rider.put("/plans/{id}/booking", json.object().put("trip", trip).finish())
+}
+
+fn booking(rider: TestClient, id: Str) -> Text { rider.get("/plans/{id}/booking").json_at("") }
+
+// Each trip's `booked` and `waiting`.
+fn counts(member: TestClient, id: Str) -> List<(Int, Int)> {
+  shown = member.get("/plans/{id}/timetable")
+  List.filled_by(shown.int_at("trips.size"), i => {
+    (shown.int_at("trips.{i}.booked"), shown.int_at("trips.{i}.waiting"))
+  })
+}
+
+test "riders take seats, wait in line, and move up as others leave or trips change" with scenarios {
+  with_server(() => {
+    Commute { id, pat, ann, bo, cy, di, ed } = closed_commute()
+    ride = cy.get("/plans/{id}/ride").body
+    expect set_trips(pat, id, early_and_late).status() == 200
+
+    expect book(ann, id, "early").json_at("")
+      == `{"seat":{"trip":"early","stop":"b","pickup":"07:54","leave_home":"07:47"}}`
+    cy_late = `{"seat":{"trip":"late","stop":"d","pickup":"08:57","leave_home":"08:56"}`
+    expect book(cy, id, "late").json_at("") == cy_late + "}"
+    expect refusal_of(book(ed, id, "early")) == (409, "not_served") and booking(ed, id) == "\{}"
+    expect book(pat, id, "early").status() == 404
+    expect refusal_of(book(bo, id, "Early")) == (400, "unknown_trip")
+
+    // Those who wait keep their seats and their places.
+    bo_late = `{"seat":{"trip":"late","stop":"b","pickup":"08:54","leave_home":"08:54"}`
+    expect book(bo, id, "late").json_at("") == bo_late + "}"
+    expect book(di, id, "late").json_at("") == `{"waiting":{"trip":"late","place":1}}`
+    (first, second) =
+      (`,"waiting":{"trip":"early","place":1}}`, `,"waiting":{"trip":"early","place":2}}`)
+    expect book(cy, id, "early").json_at("") == cy_late + first
+    expect book(bo, id, "early").json_at("") == bo_late + second
+    expect book(cy, id, "early").json_at("") == cy_late + first
+    expect counts(pat, id) == [(1, 2), (2, 1)]
+
+    // Ann's seat passes to Cy, and Cy's to Di.
+    expect ann.delete("/me").status() == 204
+    di_late = `{"seat":{"trip":"late","stop":"d","pickup":"08:57","leave_home":"08:57"}`
+    for is_restarted in [false, true] {
+      if is_restarted {
+        kill()
+        start([])
+      }
+
+      expect booking(cy, id)
+        == `{"seat":{"trip":"early","stop":"d","pickup":"07:57","leave_home":"07:56"}}`
+      expect booking(di, id) == di_late + "}" and booking(bo, id) == bo_late + first
+      expect counts(pat, id) == [(1, 1), (2, 0)]
+      expect route_and_totals(pat.get("/plans/{id}")) == (`{"stops":["b","d"],"seconds":360}`, 4, 5)
+    }
+
+    // Late's two riders count, though Bo would move to early.
+    before = pat.get("/plans/{id}/timetable").body
+    expect refusal_of(set_trips(pat, id, [("early", "08:00", 2), ("late", "09:00", 1)]))
+      == (409, "seats_taken")
+    expect pat.get("/plans/{id}/timetable").body == before and booking(bo, id) == bo_late + first
+
+    past_midnight: List<(Text, Text, Int)> = [("early", "00:03", 2), ("late", "09:00", 2)]
+    expect set_trips(pat, id, past_midnight).int_at("trips.0.booked") == 2
+    expect booking(bo, id)
+      == `{"seat":{"trip":"early","stop":"b","pickup":"23:57","leave_home":"23:57"}}`
+    expect booking(cy, id)
+      == `{"seat":{"trip":"early","stop":"d","pickup":"00:00","leave_home":"23:59"}}`
+    expect counts(pat, id) == [(2, 0), (1, 0)]
+
+    // A trip that's left out loses its riders and its line for good.
+    expect book(di, id, "early").json_at("") == di_late + first
+    expect set_trips(pat, id, past_midnight[1..]).status() == 200
+    expect booking(bo, id) == "\{}" and booking(cy, id) == "\{}"
+    expect booking(di, id) == di_late + "}"
+    expect set_trips(pat, id, past_midnight).status() == 200
+    expect counts(pat, id) == [(0, 0), (1, 0)]
+    expect di.delete("/plans/{id}/home").status() == 204
+    expect counts(pat, id) == [(0, 0), (0, 0)]
+    expect cy.get("/plans/{id}/ride").body == ride
+  })
+}
+
+test "a booking's refusals come in order, and a planner who rides books like anyone else"
+    with scenarios {
+  with_server(() => {
+    Commute { id, pat, ann, ed, .. } = open_commute()
+    flo = sign_up("flo")
+    expect give_home(pat, id, "c", 400).status() == 204
+    for path in ["/plans/{id}/booking", "/plans/other/booking"] {
+      expect flo.put(path, `{"trip":"none"}`).status() == 404
+      expect flo.get(path).status() == 404 and flo.delete(path).status() == 404
+    }
+
+    expect refusal_of(book(ed, id, "none")) == (409, "not_closed")
+    expect booking(ed, id) == "\{}" and ed.delete("/plans/{id}/booking").status() == 204
+
+    _ = close(pat, id)
+    expect refusal_of(book(ed, id, "none")) == (409, "not_served")
+    expect refusal_of(book(ann, id, "early")) == (400, "unknown_trip")
+    expect set_trips(pat, id, early_and_late).status() == 200
+    for trip in ["", "early ", "x".repeat(50_000)] {
+      expect refusal_of(book(ann, id, trip)) == (400, "unknown_trip")
+    }
+
+    // Pat is as near to b as to d.
+    expect book(pat, id, "early").text_at("seat.stop")
+      == pat.get("/plans/{id}/ride").text_at("stop")
+    expect book(ann, id, "early").int_at("waiting.place") == 1
+    expect pat.delete("/plans/{id}/booking").status() == 204
+    expect booking(pat, id) == "\{}"
+    expect ann.get("/plans/{id}/booking").text_at("seat.trip") == "early"
+  })
+}
+
+test "deleting a plan, or its planner's account, deletes its timetable and bookings"
+    with scenarios {
+  with_server(() => {
+    Commute { id, pat, ann, bo, .. } = closed_commute()
+    expect set_trips(pat, id, early_and_late).status() == 200
+    for rider in [ann, bo] { expect book(rider, id, "early").status() == 200 }
+    tables = ["seating.timetables", "seating.seats", "seating.waits"]
+    expect tables.all(name => stored_rows(name).size == 1)
+
+    expect pat.delete(each("/plans/{id}", "/me")).status() == 204
+    expect becomes_true(1m, () => tables.all(name => stored_rows(name).is_empty()))
+    expect ann.get("/plans/{id}/booking").status() == 404
   })
 }
 
@@ -825,6 +962,11 @@ fn set_up_customer(name: Str) -> Customer {
   _ = close(owner, ids[1])
   expect set_trips(owner, ids[1], [("{name} trip", "08:00", 1)]).status() == 200
   expect owner.get("/plans/{ids[1]}/timetable").status() == 200
+  for rider in [owner, log_in("{name}0")] {
+    expect book(rider, ids[1], "{name} trip").status() == 200
+  }
+
+  expect owner.get("/plans/{ids[1]}/booking").status() == 200
   expect owner.get("/plans/{ids[1]}/ride").status() == 200
   Customer { people: [owner], leavers: [(spare, spare.new_request("POST", "/logout", ""))] }
 }

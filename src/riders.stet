@@ -70,8 +70,7 @@ pub fn remove_home(edit state: State, tx: Tx, id: Str) -> Response {
   claim succeeds == (old state).homes.has((id, tx.user_id))
   claim not state.homes.has((id, tx.user_id))
 
-  if not state.homes.has((id, tx.user_id)) { fail error.not_found() }
-  state.homes.remove((id, tx.user_id))
+  state.remove_home(access.own_key(state, tx.user_id, id))
   http.empty(204)
 }
 

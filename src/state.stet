@@ -85,8 +85,13 @@ pub fn State.remove_plan(edit self, id: Str) {
   @seating.remove_plan(id)
 }
 
+pub fn State.remove_home(edit self, key: HomeKey) {
+  @homes.remove(key)
+  @seating.cancel(key)
+}
+
 pub fn State.remove_homes_of(edit self, rider: Str) {
-  for key in @homes.all_with_key(it => it.rider, rider).keys() { @homes.remove(key) }
+  for key in @homes.all_with_key(it => it.rider, rider).keys() { @remove_home(key) }
 }
 
 // Deletes some of a removed member's data, and returns whether there may be more. It takes one plan

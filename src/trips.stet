@@ -6,7 +6,7 @@ import server/saved_state { Tx }
 import server/verbs { Verbs }
 import ./access
 import ./state { database, State }
-import ./timetable { ClockTime, lead_seconds, Timetable, Trips }
+import ./timetable { ClockTime, lead_seconds, Timetable, Trip, Trips }
 
 pub fn add_routes(edit router: http.Router<Text>) {
   router.write("PUT /plans/:id/timetable", set_timetable)
@@ -34,7 +34,16 @@ pub fn save_timetable(edit state: State, tx: Tx, id: Str, trips: Trips) -> Timet
 }
 
 pub data PickupView { stop: Text, pickup: ClockTime }
-pub data TripView { name: Text, arrive: ClockTime, seats: Int, stops: List<PickupView> }
+
+pub data TripView {
+  name: Text,
+  arrive: ClockTime,
+  seats: Int,
+  booked: Int,
+  waiting: Int,
+  stops: List<PickupView>,
+}
+
 pub data TimetableView is Json { trips: List<TripView> }
 
 fn show_timetable(_: SignedIn<Text>, id: Str) -> TimetableView {
@@ -50,7 +59,9 @@ pub fn timetable_view(state: State, id: Str) -> TimetableView {
       PickupView { stop: plan.map.corners[route[i]], pickup: timetable.pickup(trip, i) }
     })
 
-    TripView { name: trip.name, arrive: trip.arrive, seats: trip.seats, stops }
+    Trip { name, arrive, seats } = trip
+    (booked, waiting) = (state.seating.booked(id, name), state.seating.waiting(id, name))
+    TripView { name, arrive, seats, booked, waiting, stops }
   })
 
   TimetableView { trips }
