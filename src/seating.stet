@@ -1,5 +1,7 @@
 // Each plan's timetable, and who holds or waits for a seat on its trips. Nothing here can see a
 // home.
+part seating_rules
+
 import error
 import server/store
 import ./state { HomeKey }

@@ -83,6 +83,7 @@ test "seats and lines agree with a plain model" (seed: u64) {
   for _ in 0..150 {
     (at, rider, name) = (rng.below(2), riders[rng.below(10)], trip_names[rng.below(4)])
     plan_id = plan_ids[at]
+    before = copy seating
     edit model = models[at]
     match rng.below(50) {
       0 => {
@@ -105,6 +106,7 @@ test "seats and lines agree with a plain model" (seed: u64) {
         expect refusal_code(() => seating.book((plan_id, rider), name)) == model.book(rider, name)
     }
 
+    expect broken_rules(before, seating, rider).is_empty()
     model.pass_on_seats()
     for i, id in plan_ids { expect_same(seating, id, models[i], riders) }
   }
@@ -136,4 +138,83 @@ test "riders never trade seats, but one free seat moves them all" {
   seating.cancel(("p", "cy"))
   expect seating.booking(("p", "ann")) == Booking { seat: "y", waiting: none }
   expect seating.booking(("p", "bo")) == Booking { seat: "x", waiting: none }
+}
+
+// ## Breaking the rules on purpose
+
+type Rule = overbooked | needless_wait | passed | meddled
+
+fn broken_rules(before: Seating, after: Seating, user_id: Str) -> List<Rule> {
+  Rule.all.filter(rule => not match rule {
+    :overbooked => after.overbooks_no_trip(before)
+    :needless_wait => after.has_lines_only_for_full_trips(before)
+    :passed => after.lets_nobody_pass(before)
+    :meddled => after.respects_others(before, user_id)
+  })
+}
+
+// Ann has the only seat on x, and Bo and then Cy wait for it. Di and Ed have two of y's three.
+fn broken_by(user_id: Str, make_edit: fn(edit Seating)) -> List<Rule> {
+  var before = Seating.new()
+  before.set_timetable("p", Timetable { trips: [trip_of("x", 1), trip_of("y", 3)], leads: [] })
+  for (rider, trip) in [("ann", "x"), ("bo", "x"), ("cy", "x"), ("di", "y"), ("ed", "y")] {
+    before.book(("p", rider), trip)
+  }
+
+  var after = copy before
+  make_edit(edit after)
+  broken_rules(before, after, user_id)
+}
+
+fn Seating.force_seat(edit self, rider: Str, trip: Str) {
+  @seats.put(("p", rider), trip)
+  @waits.remove(("p", rider))
+}
+
+fn Seating.force_wait(edit self, rider: Str, trip: Str, ticket: Int) {
+  @waits.put(("p", rider), Wait { trip, ticket })
+}
+
+fn Seating.force_trips(edit self, trips: [(Text, Int)]) {
+  timetable = Timetable { trips: trips.map(((name, seats)) => trip_of(name, seats)), leads: [] }
+  @timetables.put("p", timetable)
+}
+
+test "no trip seats more than it has seats" {
+  expect broken_by("bo", it => it.force_seat("bo", "x")) == [:overbooked]
+  expect broken_by("flo", it => it.force_seat("flo", "z")) == [:overbooked]
+  expect broken_by("pat", it => it.force_trips([("x", 1), ("y", 1)])) == [:overbooked]
+  expect broken_by("pat", it => it.force_trips([("x", 1)])) == [:overbooked]
+}
+
+test "riders wait only for a full trip" {
+  expect broken_by("ann", it => it.seats.remove(("p", "ann"))) == [:needless_wait]
+  expect broken_by("ann", it => it.force_seat("ann", "y")) == [:needless_wait]
+  expect broken_by("flo", it => it.force_wait("flo", each("y", "z"), 0)) == [:needless_wait]
+  expect broken_by("pat", it => it.force_trips([("x", 2), ("y", 3)])) == [:needless_wait]
+}
+
+test "nobody passes another in a line" {
+  for rider in ["bo", "cy", "flo"] {
+    broken = broken_by(rider, it => {
+      it.force_trips([("x", 2), ("y", 3)])
+      it.force_seat(rider, "x")
+    })
+
+    expect broken == if rider == "bo" { [] } else { [:passed] }
+  }
+
+  expect broken_by("flo", it => it.force_wait("flo", "x", 2)).is_empty()
+  expect broken_by("flo", it => it.force_wait("flo", "x", each(-1, 1))) == [:passed]
+  expect broken_by("cy", it => it.force_wait("cy", "x", -1)) == [:passed]
+}
+
+test "only its rider can make or give up a booking" {
+  for rider in ["bo", "di"] {
+    expect broken_by("pat", it => it.cancel(("p", rider))) == [:meddled]
+  }
+
+  for (rider, trip) in [("flo", "x"), ("flo", "y"), ("cy", "y"), ("di", "x")] {
+    expect broken_by("pat", it => it.book(("p", rider), trip)) == [:meddled]
+  }
 }

@@ -195,8 +195,23 @@ pub State is saved_state.Stored {
 
     tx.guard_rule("a plan's timetable is removed with it", timetables_go_too)
 
+    bookings_have_homes = seating.all_new_bookings(before.seating, key => homes.has(key))
+      and homes.all_changes(before.homes, (key, _, home) => {
+        home is not none or not seating.has_booking(key)
+      })
+
+    tx.guard_rule("no seat or wait is kept without its home", bookings_have_homes)
+
+    guard_seating(before.seating, seating, edit tx)
     guard_quotas(before, after, edit tx)
   }
+}
+
+fn guard_seating(before: Seating, after: Seating, edit tx: Tx) {
+  tx.guard_rule("no trip seats more than it has seats", after.overbooks_no_trip(before))
+  tx.guard_rule("riders wait only for a full trip", after.has_lines_only_for_full_trips(before))
+  tx.guard_rule("nobody passes another in a line", after.lets_nobody_pass(before))
+  tx.guard_rule("a booking is its rider's to change", after.respects_others(before, tx.user_id))
 }
 
 // A request may break these, so each has a message, which is sent with a 409.

@@ -1,5 +1,6 @@
 // These tests break each rule in `State.rules` on purpose. The routes never do, so nothing else
-// would notice if a rule were weakened or removed.
+// would notice if a rule were weakened or removed. The seating's own are broken in
+// seating.tests.
 import ./home { Rider }
 import ./placement { place_stops }
 import ./samples { town }
@@ -126,6 +127,24 @@ test "no timetable is kept without its plan" {
     state.plans.remove("p")
     state.homes.remove(("p", "ann"))
   })
+}
+
+test "no seat or wait is kept without its home" {
+  var before = state_at(closed_with(riders: 3))
+  before.seating.set_timetable("p", one_trip(1))
+  expect is_allowed(before, "ann", state => state.seating.book(("p", "ann"), "early"))
+  expect not is_allowed(before, "bo", state => state.seating.book(("p", "bo"), "early"))
+
+  // Ann has the seat, and Bo waits for it.
+  before.seating.book(("p", "ann"), "early")
+  expect not is_allowed(before, "bo", state => state.seating.book(("p", "bo"), "early"))
+  before.homes.put(("p", "bo"), sealed_home("bo"))
+  before.seating.book(("p", "bo"), "early")
+
+  rider = each("ann", "bo")
+  expect is_allowed(before, rider, state => state.remove_home(("p", rider)))
+  expect not is_allowed(before, rider, state => state.homes.remove(("p", rider)))
+  expect not is_allowed(before, "pat", state => state.seating.cancel(("p", rider)))
 }
 
 test "a planner has at most 20 plans" {
