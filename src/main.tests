@@ -729,6 +729,97 @@ test "a booking's refusals come in order, and a planner who rides books like any
   })
 }
 
+test "when four riders race for two seats, two are seated and two are in line" with scenarios {
+  with_server(() => {
+    Commute { id, pat, ann, bo, cy, di, .. } = closed_commute()
+    expect set_trips(pat, id, [("only", "08:00", 2)]).status() == 200
+    riders = [ann, bo, cy, di]
+    replies = simulate(only: [], () => tasks.map_index(4, i => book(riders[i], id, "only")))
+
+    told = replies.map(reply => reply.json_at(""))
+    expect told == riders.map(rider => booking(rider, id))
+    expect told.count(text => text.contains("seat") and not text.contains("waiting")) == 2
+    places = [`{"waiting":{"trip":"only","place":1}}`, `{"waiting":{"trip":"only","place":2}}`]
+    (some(first), some(second)) =
+      (told.find(places[0]), told.find(places[1])) else panic("a place in the line is missing")
+
+    expect riders[first].delete("/plans/{id}/booking").status() == 204
+    expect booking(riders[second], id) == places[0]
+    expect counts(pat, id) == [(2, 1)]
+  })
+}
+
+test "a booking that races with its home's withdrawal, or with fewer seats, breaks no rule"
+    with scenarios {
+  with_server(() => {
+    Commute { id, pat, ann, bo, cy, .. } = closed_commute()
+    expect set_trips(pat, id, [("only", "08:00", 2)]).status() == 200
+    expect book(cy, id, "only").status() == 200
+    statuses = simulate(only: [], () => tasks.map_index(4, i => match i {
+      0 => book(ann, id, "only").status()
+      1 => ann.delete("/plans/{id}/home").status()
+      2 => book(bo, id, "only").status()
+      else => set_trips(pat, id, [("only", "08:00", 1)]).status()
+    }))
+
+    expect statuses[0] is 200 | 404 and statuses[1..3] == [204, 200] and statuses[3] is 200 | 409
+    expect counts(pat, id) == if statuses[3] == 200 { [(1, 1)] } else { [(2, 0)] }
+    expect cy.get("/plans/{id}/booking").text_at("seat.trip") == "only"
+  })
+}
+
+test "whatever fails, an acknowledged booking is kept, and a seat passes on whole or not at all"
+    with scenarios {
+  set_time_limit(5m)
+  with_server(() => {
+    Commute { id, pat, ann, bo, cy, di, .. } = closed_commute()
+    expect set_trips(pat, id, [("early", "08:00", 1), ("late", "09:00", 1)]).status() == 200
+    for (rider, trip) in [(ann, "early"), (bo, "late"), (bo, "early"), (cy, "late")] {
+      expect book(rider, id, trip).status() == 200
+    }
+
+    (booked, canceled) = simulate(() => (book(di, id, "late"), ann.delete("/plans/{id}/booking")))
+    start([])
+
+    (is_booked, is_canceled) = (booking(di, id) != "\{}", booking(ann, id) == "\{}")
+    if booked.end is :status(200) { expect is_booked }
+    if canceled.end is :status(204) { expect is_canceled }
+
+    (bo_trip, ahead) = if is_canceled { ("early", 0) } else { ("late", 1) }
+    expect bo.get("/plans/{id}/booking").text_at("seat.trip") == bo_trip
+    expect booking(cy, id).contains("seat") == is_canceled
+    expect counts(pat, id) == [(1, ahead), (1, ahead + if is_booked { 1 } else { 0 })]
+    if is_booked {
+      expect di.get("/plans/{id}/booking").int_at("waiting.place") == ahead + 1
+    }
+  })
+}
+
+// The counts are the same in both worlds, since Ann and Bo only change places.
+test "nobody else can tell who has which seat" with scenarios {
+  set_time_limit(5m)
+  two_worlds.run(with_server, worlds => {
+    Commute { id, pat, ann, bo, cy, .. } = closed_commute()
+    expect set_trips(pat, id, early_and_late).status() == 200
+    _ = worlds.secretly_either(
+      owner: ann,
+      outsiders: [pat, cy],
+      () => {
+        expect book(bo, id, "late").status() == 200
+        book(ann, id, "early")
+      },
+      () => {
+        expect book(bo, id, "early").status() == 200
+        book(ann, id, "late")
+      },
+    )
+    for outsider in [pat, cy] {
+      _ = book(outsider, id, "early")
+      _ = set_trips(outsider, id, early_and_late)
+    }
+  })
+}
+
 test "deleting a plan, or its planner's account, deletes its timetable and bookings"
     with scenarios {
   with_server(() => {

@@ -1,6 +1,5 @@
 // These tests break each rule in `State.rules` on purpose. The routes never do, so nothing else
-// would notice if a rule were weakened or removed. The seating's own are broken in
-// seating.tests.
+// would notice if a rule were weakened or removed. The seating's own are broken in seating.tests.
 import ./home { Rider }
 import ./placement { place_stops }
 import ./samples { town }
