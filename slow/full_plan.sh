@@ -5,4 +5,6 @@ set -e
 project=$(cd "$(dirname "$0")/.." && pwd)
 data=$(mktemp -d)
 trap 'rm -r "$data"' EXIT
-PROGRAM=$1 PORT=${PORT:-8099} DATA=$data "$project/test/largest.py" 10000
+for script in largest largest_timetable; do
+  PROGRAM=$1 PORT=${PORT:-8099} DATA=$data/$script "$project/test/$script.py" 10000
+done

@@ -7,7 +7,7 @@ import server/members
 import server/saved_state { Draft }
 import server/verbs { Verbs }
 import ./join_codes { Admission, hash_of }
-import ./state { database, State }
+import ./state { database, passes_seats_on, State }
 
 pub fn add_routes(edit router: http.Router<Text>) {
   router.write("POST /logout", log_out)
@@ -16,7 +16,7 @@ pub fn add_routes(edit router: http.Router<Text>) {
   router.with(members.slow, group => {
     group.write("POST /join", join)
     group.write("POST /login", log_in)
-    group.write("DELETE /me", leave)
+    group.with(passes_seats_on, inner => inner.write("DELETE /me", leave))
   })
 
   database.background(edit router, operator => {

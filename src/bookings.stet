@@ -7,14 +7,16 @@ import server/verbs { Verbs }
 import ./access
 import ./riders { ride_view }
 import ./seating { Place }
-import ./state { database, State }
+import ./state { database, passes_seats_on, State }
 import ./timetable { ClockTime }
 
 // No path names a rider, so there's no way to ask about anyone but yourself.
 pub fn add_routes(edit router: http.Router<Text>) {
-  router.write("PUT /plans/:id/booking", book)
   router.read("GET /plans/:id/booking", show_booking)
-  router.write("DELETE /plans/:id/booking", cancel)
+  router.with(passes_seats_on, group => {
+    group.write("PUT /plans/:id/booking", book)
+    group.write("DELETE /plans/:id/booking", cancel)
+  })
 }
 
 // Where a served rider gets on. `stop` is a position in the route. Only `boarding_of` makes one.

@@ -8,7 +8,7 @@ import server/verbs { Verbs }
 import ./access
 import ./home { Home, Rider, WalkLimit }
 import ./placement { Outcome, place_stops }
-import ./state { database, State }
+import ./state { database, passes_seats_on, State }
 import ./street_map { CornerName, StreetMap, Corner }
 import ./terms { Terms }
 import ./walking { can_be_served, Footpaths, serves, Walk }
@@ -17,7 +17,7 @@ import ./walking { can_be_served, Footpaths, serves, Walk }
 pub fn add_routes(edit router: http.Router<Text>) {
   router.write("PUT /plans/:id/home", give_home)
   router.read("GET /plans/:id/home", show_home)
-  router.write("DELETE /plans/:id/home", withdraw_home)
+  router.with(passes_seats_on, group => group.write("DELETE /plans/:id/home", withdraw_home))
   router.read("GET /plans/:id/ride", show_ride)
 }
 

@@ -68,7 +68,7 @@ pub fn Seating.booking(self, key: HomeKey) -> Booking {
 
 // A trip that isn't in the timetable has none.
 fn Seating.capacity(self, plan_id: Str, trip: Str) -> Int {
-  @timetables.get(plan_id)?.trip(trip)?.seats else 0
+  @timetables.read(plan_id, timetable => timetable.trip(trip)?.seats else 0) else 0
 }
 
 fn Seating.first_in_line(self, plan_id: Str, trip: Str) -> HomeKey? {

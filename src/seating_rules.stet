@@ -9,25 +9,35 @@ pub fn Seating.all_new_bookings(self, before: Seating, rule: fn(HomeKey) -> Bool
     and @waits.all_changes(before.waits, (key, _, wait) => wait is none or rule(key))
 }
 
-// Tests each trip whose seats, line or timetable changed.
-fn Seating.all_changed_trips(self, before: Seating, rule: fn(Str, Str) -> Bool) -> Bool {
-  @seats.all_changes(before.seats, ((plan_id, _), was, now) => {
-    [was, now].all(seat => seat is not some(trip) or rule(plan_id, trip))
+// The trips whose seats, line or timetable changed.
+fn Seating.changed_trips(self, before: Seating) -> Set<TripKey> {
+  var changed = Set<TripKey>()
+  _ = @seats.all_changes(before.seats, ((plan_id, _), was, now) => {
+    if was is some(trip) { changed.add((plan_id, trip)) }
+    if now is some(trip) { changed.add((plan_id, trip)) }
+    true
   })
-    and @waits.all_changes(before.waits, ((plan_id, _), _, now) => {
-      now is not some(wait) or rule(plan_id, wait.trip)
-    })
-    and @timetables.all_changes(before.timetables, (plan_id, _, _) => {
-      (before.trip_names(plan_id) + @trip_names(plan_id)).all(trip => rule(plan_id, trip))
-    })
+
+  _ = @waits.all_changes(before.waits, ((plan_id, _), _, now) => {
+    if now is some(wait) { changed.add((plan_id, wait.trip)) }
+    true
+  })
+
+  _ = @timetables.all_changes(before.timetables, (plan_id, _, _) => {
+    for trip in before.trip_names(plan_id) + @trip_names(plan_id) { changed.add((plan_id, trip)) }
+    true
+  })
+
+  changed
 }
 
 pub fn Seating.overbooks_no_trip(self, before: Seating) -> Bool {
-  @all_changed_trips(before, (plan_id, trip) => @booked(plan_id, trip) <= @capacity(plan_id, trip))
+  @changed_trips(before)
+    .all(((plan_id, trip)) => @booked(plan_id, trip) <= @capacity(plan_id, trip))
 }
 
 pub fn Seating.has_lines_only_for_full_trips(self, before: Seating) -> Bool {
-  @all_changed_trips(before, (plan_id, trip) => {
+  @changed_trips(before).all(((plan_id, trip)) => {
     @waiting(plan_id, trip) == 0 or 0 < @capacity(plan_id, trip) <= @booked(plan_id, trip)
   })
 }

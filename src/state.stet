@@ -1,5 +1,6 @@
 // The stored data, and the rules that every change to it follows.
 import error
+import server/http
 import server/private_rows { Private }
 import server/saved_state { Tx }
 import server/store
@@ -69,6 +70,10 @@ pub type State {
 pub State is store.Tables
 
 pub const database = saved_state.Database<State>.new()
+
+// For routes that can free a seat. One seat may move every rider of a plan, which takes almost half
+// of the second that a change usually gets, and a member who leaves may free one in many plans.
+pub const passes_seats_on = http.Options { cpu: 20s }
 
 pub fn State.plans_of(self, planner: Str) -> List<Text> {
   @plans.all_with_key(it => it.planner, planner).keys()

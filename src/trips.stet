@@ -5,11 +5,11 @@ import server/http { Request, Response, SignedIn }
 import server/saved_state { Tx }
 import server/verbs { Verbs }
 import ./access
-import ./state { database, State }
+import ./state { database, passes_seats_on, State }
 import ./timetable { ClockTime, lead_seconds, Timetable, Trip, Trips }
 
 pub fn add_routes(edit router: http.Router<Text>) {
-  router.write("PUT /plans/:id/timetable", set_timetable)
+  router.with(passes_seats_on, group => group.write("PUT /plans/:id/timetable", set_timetable))
   router.read("GET /plans/:id/timetable", show_timetable)
 }
 

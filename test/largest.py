@@ -1,5 +1,5 @@
 #!/usr/bin/env python3
-"""Runs the largest map through every route of the built server, and prints how long each took.
+"""Runs the largest map through the built server, and prints how long each route took.
 
 The argument is the number of riders. slow/full_plan.sh runs a full plan, which takes over a minute.
 """
@@ -151,11 +151,19 @@ def try_spelling(planner, letter, indent):
     call(204, "DELETE", plan, planner)
 
 
-server = subprocess.Popen([os.environ["PROGRAM"]], stdout=subprocess.PIPE)
-try:
-    assert server.stdout.readline(), "the server didn't start"
-    planner, *riders = timed("sign up", lambda: in_parallel(sign_up, range(RIDERS + 1)))
+def with_members(work):
+    """Starts the server, and passes `work` the tokens of a planner and the riders."""
+    server = subprocess.Popen([os.environ["PROGRAM"]], stdout=subprocess.PIPE)
+    try:
+        assert server.stdout.readline(), "the server didn't start"
+        planner, *riders = timed("sign up", lambda: in_parallel(sign_up, range(RIDERS + 1)))
+        work(planner, riders)
+    finally:
+        server.kill()
+        server.wait()
 
+
+def try_plans(planner, riders):
     # There's a letter of each size in UTF-8, and one that JSON always escapes.
     timed("spellings", lambda: [try_spelling(planner, letter, indent)
                                 for letter in 'aж町𠮷"' for indent in [None, 4]])
@@ -177,6 +185,7 @@ try:
     try_spokes(planner, riders, 80, 26)
     for _ in range(3):
         try_spokes(planner, riders, rng.randint(20, 200), rng.randint(22, 28))
-finally:
-    server.kill()
-    server.wait()
+
+
+if __name__ == "__main__":
+    with_members(try_plans)

@@ -1,0 +1,87 @@
+#!/usr/bin/env python3
+"""Books every rider on the largest map and timetable, and times the calls that move the most seats.
+
+The argument is the number of riders, as for largest.py.
+"""
+import sys
+import time
+
+sys.dont_write_bytecode = True
+from largest import RIDERS, call, homes_at_stops, in_parallel, largest_map, timed, with_members
+
+# A full plan is run alone. A smaller one shares the machine with the other scripts.
+MOST_SECONDS = 1 if RIDERS == 10_000 else 10
+NAMES = [f"{i}".rjust(100, "-") for i in range(48)]
+slowest = {}
+
+
+def quick_call(what, *request):
+    start = time.monotonic()
+    reply = call(*request)
+    slowest[what] = max(slowest.get(what, 0), time.monotonic() - start)
+    return reply
+
+
+def closed_plan(planner, riders):
+    street_map = largest_map()
+    terms = {"max_stops": 12, "max_route_minutes": 1_440}
+    body = {"name": "Largest", "terms": terms, "map": street_map}
+    plan = "/plans/" + call(201, "POST", "/plans", planner, body)["id"]
+    homes = homes_at_stops(riders, street_map["possible_stops"][:12])
+    in_parallel(lambda rider: call(204, "PUT", plan + "/home", rider, homes[rider]), riders)
+
+    call(202, "POST", plan + "/close", planner)
+    for _ in range(600):
+        view = call(200, "GET", plan, planner)
+        if view["status"] == "closed":
+            assert len(view["route"]["stops"]) == 12 and view["served"] == len(riders)
+            return plan
+        time.sleep(0.1)
+    sys.exit("the plan didn't close in time")
+
+
+def try_timetable(planner, riders):
+    plan = closed_plan(planner, riders)
+
+    def set_seats(seats):
+        trips = [{"name": name, "arrive": "08:00", "seats": n} for name, n in zip(NAMES, seats)]
+        quick_call("set the timetable", 200, "PUT", plan + "/timetable", planner, {"trips": trips})
+
+    def counts(field):
+        shown = quick_call("show the timetable", 200, "GET", plan + "/timetable", planner)
+        return [trip[field] for trip in shown["trips"]]
+
+    def book_all(shift):
+        def book(i):
+            body = {"trip": NAMES[(i + shift) % 48]}
+            quick_call("book", 200, "PUT", plan + "/booking", riders[i], body)
+
+        timed("bookings", lambda: in_parallel(book, range(len(riders))))
+        quick_call("show a booking", 200, "GET", plan + "/booking", riders[-1])
+
+    # Almost everyone waits, and then one change seats them all.
+    set_seats([1] * 48)
+    book_all(0)
+    assert sum(counts("waiting")) == len(riders) - 48
+    set_seats([500] * 48)
+    assert sum(counts("booked")) == len(riders)
+
+    # Every trip is full, and its riders wait for the next. One free seat then goes round and round.
+    exits = [("give up a seat", plan + "/booking"), ("withdraw", plan + "/home"), ("leave", "/me")]
+    for shift, (what, path) in enumerate(exits, 1):
+        set_seats(counts("booked"))
+        book_all(shift)
+        waiting = sum(counts("waiting"))
+        quick_call(what, 204, "DELETE", path, riders.pop())
+        assert sum(counts("waiting")) < waiting / 4 and sum(counts("booked")) == len(riders)
+
+    set_seats([500] * 24)
+    assert sum(counts("booked")) < len(riders)
+    quick_call("delete the plan", 204, "DELETE", plan, planner)
+
+    for what, seconds in slowest.items():
+        print(f"{what}: at most {seconds:.2f} s")
+    assert max(slowest.values()) < MOST_SECONDS
+
+
+with_members(try_timetable)
