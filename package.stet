@@ -13,3 +13,4 @@ limits src/main.stet
   // A booking is read only for its own rider, and made only for one who is served.
   only src/access may use src/seating.Seating.booking
   only src/bookings may use src/seating.Seating.book
+  nobody may use saved_state.Tx.skip_proof

@@ -6,9 +6,10 @@ import server/saved_state { Tx }
 import server/verbs { Verbs }
 import ./access
 import ./riders { ride_view }
-import ./seating { Place }
+import ./seating { Place, Seating }
 import ./state { database, passes_seats_on, State }
 import ./timetable { ClockTime }
+import ./walking { can_be_served }
 
 // No path names a rider, so there's no way to ask about anyone but yourself.
 pub fn add_routes(edit router: http.Router<Text>) {
@@ -23,6 +24,13 @@ pub fn add_routes(edit router: http.Router<Text>) {
 pub type Boarding { plan_id: Text, rider: Text, stop: Size, walk_seconds: Size }
 
 pub fn boarding_of(state: State, caller: SignedIn<Text>, id: Str) -> Boarding {
+  claim succeeds
+    == (state.plans.row(id) is some(plan)
+      and plan.stage is :closed(outcome)
+      and access.home_of(state, id, caller.id) is some(home)
+      and can_be_served(plan.map, outcome.stops, home))
+  claim if succeeds { result.plan_id == id and result.rider == caller.id }
+
   ride = ride_view(state, caller, id)
   (some(name), some(walk)) = (ride.stop, ride.walk)
     else fail error.conflict("no stop is within your walk", code: "not_served")
@@ -47,6 +55,9 @@ fn book(caller: SignedIn<Text>, request: Request, id: Str, wanted: WantedTrip) -
 }
 
 pub fn save_booking(edit state: State, tx: Tx, boarding: Boarding, trip: Str) {
+  // All that's saved of the boarding is whose it is.
+  claim before Seating.book(_, key, _) { key == (boarding.plan_id, boarding.rider) }
+
   if boarding.rider != tx.user_id { panic("riders book only for themselves") }
   state.seating.book(access.own_key(state, tx.user_id, boarding.plan_id), trip)
 }

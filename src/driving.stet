@@ -48,11 +48,17 @@ pub fn Drives.of(map: StreetMap) -> Drives {
 
 // The quickest drive from each of a route's stops to the next, and from the last to the workplace.
 pub fn legs(map: StreetMap, stops: [Corner]) -> List<Int> {
+  claim result.size == stops.size
+  claim every i, from in stops {
+    can_drive(map, from, stops.get(i + 1) else map.workplace, result[i])
+  }
+
   roads = roads_of(map)
   var seconds = List<Int>()
   for i, from in stops {
     (paths, to) = (roads.search([from]), stops.get(i + 1) else map.workplace)
     seconds.push(paths.cost(to) else panic("a route can be driven"))
+    proof search_finds_drives(map, roads, from, paths, to)
   }
 
   seconds

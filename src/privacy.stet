@@ -1,17 +1,21 @@
 // Proves that what others are told doesn't depend on what's in a home. Nothing calls this code.
 //
-// So a home can reach them only through the outcome that's saved at closing. Each handler reaches
-// the State only through a function that's named here, so put any new logic in those.
+// So a home can reach them only through the outcome that's saved at closing, or by letting its
+// rider book. Each handler reaches the State only through functions that are named here, so put any
+// new logic in those.
 import error
 import server/http { SignedIn }
 import server/private_rows { Private }
 import server/saved_state { Tx }
 import ./access
+import ./bookings { Boarding }
 import ./closing
 import ./home { Home }
 import ./plans
 import ./riders { NamedHome }
 import ./state { HomeKey, Plan, State }
+import ./timetable { Trips }
+import ./trips
 import ./views
 
 type Answer<T> = replied(T) | refused(error.Error)
@@ -83,6 +87,48 @@ pub fn home_changes_no_other_ride(
   swap.changes_no_answer(edit state, saved => riders.ride_view(saved, caller, id))
 }
 
+pub fn home_changes_no_timetable(edit state: State, swap: Swap, id: Str) -> ProofOnly<Bool>
+    fails nothing {
+  claim result
+
+  swap.changes_no_answer(edit state, saved => trips.timetable_view(saved, id))
+}
+
+pub fn home_changes_no_other_boarding(
+  edit state: State,
+  swap: Swap,
+  caller: SignedIn<Text>,
+  id: Str,
+) -> ProofOnly<Bool> fails nothing {
+  claim result
+
+  if caller.id == swap.rider { return proof_only(true) }
+  swap.changes_no_answer(edit state, saved => bookings.boarding_of(saved, caller, id))
+}
+
+pub fn home_changes_no_other_booking(
+  edit state: State,
+  swap: Swap,
+  caller: SignedIn<Text>,
+  id: Str,
+) -> ProofOnly<Bool> fails nothing {
+  claim result
+
+  if caller.id == swap.rider { return proof_only(true) }
+  swap.changes_no_answer(edit state, saved => bookings.booking_view(saved, caller, id))
+}
+
+pub fn home_changes_no_booked_view(
+  edit state: State,
+  swap: Swap,
+  caller: SignedIn<Text>,
+  boarding: Boarding,
+) -> ProofOnly<Bool> fails nothing {
+  claim result
+
+  swap.changes_no_answer(edit state, saved => bookings.booked_view(saved, caller, boarding))
+}
+
 // ## Writes
 // Add a proof for each new route that changes the State.
 
@@ -111,6 +157,7 @@ fn Swap.changes_no_write<T: Owned>(
         at == key or identical(one.homes.row(at), other.homes.row(at))
       })
       and one.homes.has(key) == other.homes.has(key)
+      and one.seating.has_same_rows(other.seating)
   )
 }
 
@@ -152,4 +199,36 @@ pub fn home_changes_no_withdrawal(state: State, swap: Swap, tx: Tx, id: Str) -> 
   claim result
 
   swap.changes_no_write(state, draft => riders.remove_home(edit draft, tx, id))
+}
+
+pub fn home_changes_no_new_timetable(
+  state: State,
+  swap: Swap,
+  tx: Tx,
+  id: Str,
+  sent: Trips,
+) -> ProofOnly<Bool> fails nothing {
+  claim result
+
+  swap.changes_no_write(state, draft => trips.save_timetable(edit draft, tx, id, sent))
+}
+
+// Whatever a rider's stop and walk are, their booking saves the same rows.
+pub fn home_changes_no_new_booking(
+  state: State,
+  swap: Swap,
+  tx: Tx,
+  boarding: Boarding,
+  trip: Str,
+) -> ProofOnly<Bool> fails nothing {
+  claim result
+
+  swap.changes_no_write(state, draft => bookings.save_booking(edit draft, tx, boarding, trip))
+}
+
+pub fn home_changes_no_cancellation(state: State, swap: Swap, tx: Tx, id: Str) -> ProofOnly<Bool>
+    fails nothing {
+  claim result
+
+  swap.changes_no_write(state, draft => bookings.remove_booking(edit draft, tx, id))
 }

@@ -1,6 +1,6 @@
 // Each plan's timetable, and who holds or waits for a seat on its trips. Nothing here can see a
 // home.
-part seating_rules
+part seating_proofs, seating_rules
 
 import error
 import server/store
@@ -46,7 +46,20 @@ pub fn Seating.new() -> Seating { Seating {} }
 // ## Reading
 
 pub fn Seating.booked(self, plan_id: Str, trip: Str) -> Int {
-  @seats.count_by(it => it.trip, (plan_id, trip))
+  claim result == min(@held((plan_id, trip)), 1 << 50)
+
+  count = @seats.count_by(it => it.trip, (plan_id, trip))
+  spec indexed = @seats.rows_with(it => it.trip, (plan_id, trip))
+  prove every key: HomeKey {
+    if indexed.has(key) { @is_on(key, (plan_id, trip)) }
+  }
+
+  prove every key: HomeKey {
+    if @is_on(key, (plan_id, trip)) { indexed.has(key) }
+  }
+
+  proof same_size(indexed, @seats_on((plan_id, trip)))
+  count
 }
 
 pub fn Seating.waiting(self, plan_id: Str, trip: Str) -> Int {
@@ -72,17 +85,43 @@ fn Seating.capacity(self, plan_id: Str, trip: Str) -> Int {
 }
 
 fn Seating.first_in_line(self, plan_id: Str, trip: Str) -> HomeKey? {
+  claim if result is some(first) { first.0 == plan_id and @waits.row(first)?.trip == trip }
+  claim every key: HomeKey {
+    if key.0 == plan_id and @waits.row(key) is some(wait) and wait.trip == trip {
+      result is some(first) and @waits.row(first) is some(its) and its.ticket <= wait.ticket
+    }
+  }
+
   @waits.all_by(it => it.line).under((plan_id, trip)).limit(1).keys().first()
 }
 
 fn Seating.next_ticket(self, plan_id: Str, trip: Str) -> Int {
-  last = @waits.all_by(it => it.line).under((plan_id, trip)).reversed().limit(1).values().first()
-  if last is some(wait) { wait.ticket + 1 } else { 0 }
+  claim every key: HomeKey {
+    if key.0 == plan_id and @waits.row(key) is some(wait) and wait.trip == trip {
+      wait.ticket < result
+    }
+  }
+
+  line = @waits.all_by(it => it.line).under((plan_id, trip))
+  last = line.reversed().limit(1).keys().first() else return 0
+  wait = @waits.get(last) else panic("the key was just listed")
+  wait.ticket + 1
 }
 
 // ## Changing
 
 pub fn Seating.book(edit self, key: HomeKey, trip: Str) {
+  claim if (old self).is_valid() { @is_valid() }
+  claim @keeps_lines_of(old self)
+  claim succeeds == ((old self).capacity(key.0, trip) > 0)
+  claim if succeeds {
+    @is_on(key, (key.0, trip)) or @is_in_line(key, (key.0, trip))
+  }
+
+  claim every other: HomeKey {
+    if other != key { @has_booking(other) == (old self).has_booking(other) }
+  }
+
   if @capacity(key.0, trip) == 0 {
     fail error.bad_request("the timetable has no such trip", code: "unknown_trip")
   }
@@ -97,50 +136,135 @@ pub fn Seating.book(edit self, key: HomeKey, trip: Str) {
 }
 
 pub fn Seating.cancel(edit self, key: HomeKey) {
+  claim if (old self).is_valid() { @is_valid() }
+  claim @keeps_lines_of(old self)
+  claim every other: HomeKey {
+    @has_booking(other) == (other != key and (old self).has_booking(other))
+  }
+
   @waits.remove(key)
   vacated = @seats.get(key) else return
+  spec before = self
   @seats.remove(key)
+  proof @one_seat_moved(before, key)
+  prove if before.is_valid() { @is_valid_but_for(key.0, [vacated]) }
   @fill_seats(key.0, [vacated])
 }
 
 pub fn Seating.set_timetable(edit self, plan_id: Str, take timetable: Timetable) {
+  claim if (old self).is_valid() { @is_valid() }
+  claim @keeps_lines_of(old self)
+  claim every key: HomeKey {
+    if @has_booking(key) { (old self).has_booking(key) }
+  }
+
   if timetable.trips.any(trip => trip.seats < @booked(plan_id, trip.name)) {
     fail error.conflict("a trip would have fewer seats than are booked", code: "seats_taken")
   }
 
-  for trip in @trip_names(plan_id) {
-    if timetable.trip(trip) is none { @empty_trip(plan_id, trip) }
+  dropped = @trip_names(plan_id).filter(trip => timetable.trip(trip) is none)
+  for done, trip in dropped {
+    invariant identical(@timetables, old @timetables),
+      @has_emptied(old self, plan_id, dropped[..done])
+
+    @empty_trip(plan_id, trip)
   }
 
+  spec emptied = self
   @timetables.put(plan_id, timetable)
+  prove every trip: TripKey {
+    @held(trip) == if trip.0 == plan_id and dropped.has(trip.1) { 0 } else { (old self).held(trip) }
+  } by {
+    @count_follows_seats(old self, trip)
+  }
+
+  prove if (old self).is_valid() {
+    every trip: TripKey { @held(trip) <= @capacity(trip.0, trip.1) }
+  }
+
+  prove if (old self).is_valid() { @is_valid_but_for(plan_id, @trip_names(plan_id)) }
   @fill_seats(plan_id, @trip_names(plan_id))
 }
 
 fn Seating.trip_names(self, plan_id: Str) -> List<Text> {
+  claim every trip: Text { result.has(trip) == (@capacity(plan_id, trip) > 0) }
+
   timetable = @timetables.get(plan_id) else return []
   timetable.trips.map(trip => trip.name)
 }
 
 fn Seating.empty_trip(edit self, plan_id: Str, trip: Str) {
-  for key in @seats.all_with_key(it => it.trip, (plan_id, trip)).keys() { @seats.remove(key) }
-  for key in @waits.all_with_key(it => it.trip, (plan_id, trip)).keys() { @waits.remove(key) }
+  claim identical(@timetables, old @timetables)
+  claim every key: HomeKey {
+    identical(
+      @seats.row(key),
+      if (old self).is_on(key, (plan_id, trip)) { none } else { (old @seats).row(key) },
+    )
+  }
+
+  claim every key: HomeKey {
+    identical(
+      @waits.row(key),
+      if (old self).is_in_line(key, (plan_id, trip)) { none } else { (old @waits).row(key) },
+    )
+  }
+
+  seated = @seats.all_with_key(it => it.trip, (plan_id, trip)).keys()
+  prove every key: HomeKey { seated.has(key) == @is_on(key, (plan_id, trip)) }
+  line = @waits.all_with_key(it => it.trip, (plan_id, trip)).keys()
+  prove every key: HomeKey { line.has(key) == @is_in_line(key, (plan_id, trip)) }
+  for done, key in seated {
+    invariant every at: HomeKey {
+      identical(@seats.row(at), if seated[..done].has(at) { none } else { (old @seats).row(at) })
+    }
+
+    @seats.remove(key)
+  }
+
+  for done, key in line {
+    invariant every at: HomeKey {
+      identical(@waits.row(at), if line[..done].has(at) { none } else { (old @waits).row(at) })
+    }
+
+    @waits.remove(key)
+  }
 }
 
 // Gives these trips' free seats to their lines, and passes on the seats that this frees. It's the
 // only way to get a seat.
 fn Seating.fill_seats(edit self, plan_id: Str, take trips: List<Text>) {
+  claim if (old self).is_valid_but_for(plan_id, old trips) { @is_valid() }
+  claim @keeps_lines_of(old self), @has_only_moved_up(old self)
+
   while trips.pop() is some(trip) {
+    invariant if (old self).is_valid_but_for(plan_id, old trips) {
+      @is_valid_but_for(plan_id, trips)
+    }
+
+    invariant @keeps_lines_of(old self), @has_only_moved_up(old self)
+
     if @booked(plan_id, trip) >= @capacity(plan_id, trip) { continue }
     key = @first_in_line(plan_id, trip) else continue
     if @seats.get(key) is some(vacated) { trips.push(vacated) }
+    spec before = self
     @seats.put(key, trip)
     @waits.remove(key)
+    proof @one_seat_moved(before, key)
     trips.push(trip)  // It may have more free seats.
   }
 }
 
 pub fn Seating.remove_plan(edit self, plan_id: Str) {
+  claim if (old self).is_valid() { @is_valid() }
+  claim @keeps_lines_of(old self)
+  claim @has_lost_plan(old self, plan_id)
+
   @timetables.remove(plan_id)
   _ = @seats.remove_range(:under(plan_id))
   _ = @waits.remove_range(:under(plan_id))
+  prove every trip: TripKey {
+    @held(trip) == if trip.0 == plan_id { 0 } else { (old self).held(trip) }
+  } by {
+    @count_follows_seats(old self, trip)
+  }
 }

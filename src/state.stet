@@ -85,6 +85,8 @@ pub fn State.remove_plan(edit self, id: Str) {
     identical(@homes.row(key), if key.0 == id { none } else { (old @homes).row(key) })
   }
 
+  claim @seating.has_lost_plan(old @seating, id)
+
   @plans.remove(id)
   _ = @homes.remove_range(:under(id))
   @seating.remove_plan(id)
@@ -192,13 +194,17 @@ pub State is saved_state.Stored {
       },
     )
 
-    tx.guard_rule("only its planner can set a closed plan's timetable", only_own_timetables)
+    kept_only_own_timetables =
+      tx.keeps_rule("only its planner can set a closed plan's timetable", only_own_timetables)
+    proved require kept_only_own_timetables
 
     timetables_go_too = plans.all_changes(before.plans, (id, _, plan) => {
       plan is not none or not seating.timetables.has(id)
     })
 
-    tx.guard_rule("a plan's timetable is removed with it", timetables_go_too)
+    kept_timetables_go_too =
+      tx.keeps_rule("a plan's timetable is removed with it", timetables_go_too)
+    proved require kept_timetables_go_too
 
     bookings_have_homes = seating.all_new_bookings(before.seating, key => homes.has(key))
       and homes.all_changes(before.homes, (key, _, home) => {
@@ -209,7 +215,23 @@ pub State is saved_state.Stored {
 
     guard_seating(before.seating, seating, edit tx)
     guard_quotas(before, after, edit tx)
+
+    if not tx.skips_proof {
+      proved require if before.seating.is_valid() { seating.is_valid() }
+      proved require if before.has_homes_for_bookings() { after.has_homes_for_bookings() }
+    }
   }
+}
+
+spec fn State.has_homes_for_bookings(self) -> Bool {
+  every key: HomeKey {
+    if @seating.has_booking(key) { @homes.row(key) is not none }
+  }
+}
+
+// Data from before there were timetables opens with the same empty seating.
+pub proof fn new_state_is_valid() {
+  claim State {}.seating.is_valid(), State {}.has_homes_for_bookings()
 }
 
 fn guard_seating(before: Seating, after: Seating, edit tx: Tx) {

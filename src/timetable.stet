@@ -1,6 +1,7 @@
 // A plan's daily trips, and when each calls at the route's stops.
 import json { Json }
 import ./driving
+import ./ordering { can_run }
 import ./street_map { Corner, StreetMap }
 import ./terms { Terms }
 
@@ -70,6 +71,9 @@ pub fn ClockTime.less(self, seconds: Size) -> ClockTime {
 
 // For each of a route's stops, how long before reaching the workplace the shuttle gets there.
 pub fn lead_seconds(map: StreetMap, terms: Terms, stops: [Corner]) -> List<Size> {
+  claim result.size == stops.size
+  claim every i, lead in result { can_run(map, terms, stops[i..], lead) }
+
   legs = driving.legs(map, stops)
   List.filled_by(stops.size, i => legs[i..].sum() + (stops.size - i) * terms.seconds_per_stop)
 }
