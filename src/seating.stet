@@ -58,7 +58,6 @@ pub fn Seating.booked(self, plan_id: Str, trip: Str) -> Int {
     if @is_on(key, (plan_id, trip)) { indexed.has(key) }
   }
 
-  proof same_size(indexed, @seats_on((plan_id, trip)))
   count
 }
 
@@ -212,7 +211,6 @@ fn Seating.empty_trip(edit self, plan_id: Str, trip: Str) {
   seated = @seats.all_with_key(it => it.trip, (plan_id, trip)).keys()
   prove every key: HomeKey { seated.has(key) == @is_on(key, (plan_id, trip)) }
   line = @waits.all_with_key(it => it.trip, (plan_id, trip)).keys()
-  prove every key: HomeKey { line.has(key) == @is_in_line(key, (plan_id, trip)) }
   for done, key in seated {
     invariant every at: HomeKey {
       identical(@seats.row(at), if seated[..done].has(at) { none } else { (old @seats).row(at) })

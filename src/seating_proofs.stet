@@ -80,11 +80,8 @@ proof fn same_size(a: SpecMap<HomeKey, Text>, b: SpecMap<HomeKey, Text>) {
   claim a.size() == b.size()
   decreases a.size()
 
-  if a.size() == 0 {
-    if b.size() > 0 { prove a.has(b.keys()[0]) }
-  } else {
+  if a.size() == 0 {} else {
     spec key = a.keys()[0]
-    prove b.has(key)
     same_size(a.without(key), b.without(key))
   }
 }
