@@ -48,17 +48,7 @@ pub fn Seating.new() -> Seating { Seating {} }
 pub fn Seating.booked(self, plan_id: Str, trip: Str) -> Int {
   claim result == min(@held((plan_id, trip)), 1 << 50)
 
-  count = @seats.count_by(it => it.trip, (plan_id, trip))
-  spec indexed = @seats.rows_with(it => it.trip, (plan_id, trip))
-  prove every key: HomeKey {
-    if indexed.has(key) { @is_on(key, (plan_id, trip)) }
-  }
-
-  prove every key: HomeKey {
-    if @is_on(key, (plan_id, trip)) { indexed.has(key) }
-  }
-
-  count
+  @seats.count_by(it => it.trip, (plan_id, trip))
 }
 
 pub fn Seating.waiting(self, plan_id: Str, trip: Str) -> Int {
@@ -78,8 +68,15 @@ pub fn Seating.booking(self, key: HomeKey) -> Booking {
   Booking { seat: @seats.get(key), waiting }
 }
 
-// A trip that isn't in the timetable has none.
+// How many seats the trip has, which is 0 if it isn't in the timetable.
 fn Seating.capacity(self, plan_id: Str, trip: Str) -> Int {
+  claim if @timetables.row(plan_id) is some(timetable)
+      and timetable.trips.any(listed => listed.name == trip) {
+    timetable.trips.any(listed => listed.name == trip and listed.seats == result)
+  } else {
+    result == 0
+  }
+
   @timetables.read(plan_id, timetable => timetable.trip(trip)?.seats else 0) else 0
 }
 
@@ -169,7 +166,6 @@ pub fn Seating.set_timetable(edit self, plan_id: Str, take timetable: Timetable)
     @empty_trip(plan_id, trip)
   }
 
-  spec emptied = self
   @timetables.put(plan_id, timetable)
   prove every trip: TripKey {
     @held(trip) == if trip.0 == plan_id and dropped.has(trip.1) { 0 } else { (old self).held(trip) }
@@ -193,20 +189,7 @@ fn Seating.trip_names(self, plan_id: Str) -> List<Text> {
 }
 
 fn Seating.empty_trip(edit self, plan_id: Str, trip: Str) {
-  claim identical(@timetables, old @timetables)
-  claim every key: HomeKey {
-    identical(
-      @seats.row(key),
-      if (old self).is_on(key, (plan_id, trip)) { none } else { (old @seats).row(key) },
-    )
-  }
-
-  claim every key: HomeKey {
-    identical(
-      @waits.row(key),
-      if (old self).is_in_line(key, (plan_id, trip)) { none } else { (old @waits).row(key) },
-    )
-  }
+  claim identical(@timetables, old @timetables), @has_emptied(old self, plan_id, [trip])
 
   seated = @seats.all_with_key(it => it.trip, (plan_id, trip)).keys()
   prove every key: HomeKey { seated.has(key) == @is_on(key, (plan_id, trip)) }

@@ -41,6 +41,8 @@ spec fn Seating.has_only_moved_up(self, before: Seating) -> Bool {
   }
 }
 
+// ## Counting a trip's seats
+
 spec fn Seating.seats_on(self, trip: TripKey) -> SpecMap<HomeKey, Text> {
   @seats.contents().filter((key, seat) => key.0 == trip.0 and seat == trip.1)
 }
@@ -80,7 +82,7 @@ proof fn same_size(a: SpecMap<HomeKey, Text>, b: SpecMap<HomeKey, Text>) {
   claim a.size() == b.size()
   decreases a.size()
 
-  if a.size() == 0 {} else {
+  if a.size() > 0 {
     spec key = a.keys()[0]
     same_size(a.without(key), b.without(key))
   }
@@ -97,6 +99,8 @@ proof fn Seating.one_seat_moved(self, before: Seating, key: HomeKey) {
     same_size(@seats_on(trip).without(key), before.seats_on(trip).without(key))
   }
 }
+
+// ## Which rows a change touches
 
 // These trips have lost their seats and lines, and no other seat or wait has changed.
 spec fn Seating.has_emptied(self, before: Seating, plan_id: Str, trips: [Text]) -> Bool {
