@@ -4,8 +4,8 @@
 None.
 
 ## Rules that must always hold
-1. Nobody else is shown my home corner, my limits or my walk. The planner sees only the route and
-   totals. (README.md says what can be worked out from those.)
+1. Nobody else is shown my home corner, my limits or my walk. The planner sees only the route, the
+   totals and each trip's counts. (README.md says what can be worked out from those.)
 2. I count as served only if I can walk to a chosen stop within my own limit, with no stairs if I
    said that I must avoid them.
 3. The route never takes more minutes, or has more stops, than the planner allowed.
@@ -49,7 +49,8 @@ None.
   move some of those riders to another trip.
 - Two riders who each wait for the other's full trip both go on waiting.
 - A rider with a home can read or delete their booking at any stage, even if they have none.
-- What's deleted may stay in the data folder's files for up to a day.
+- What's deleted may stay in the data folder's files for up to a day. The reply to a booking that had
+  an `idempotency-key` is kept for a day to answer its repeats, even if the rider withdraws.
 - A join's code is checked before its name and password, so only someone with a good code can learn
   from a join that a name is taken. A body that has no code as text gets `bad_code` too.
 - A used code stays used if it's taken out of the file and put back, or the server runs for a while
