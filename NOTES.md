@@ -1,7 +1,10 @@
 # Notes
 
 ## Open questions about the spec
-None.
+- What should happen when a rider who has booked gives a home that no stop serves? The ticket doesn't
+  say, and rule 9 doesn't let them keep the booking. For now the home is taken, with the usual 204,
+  and they lose their seat and wait. Refusing it until they cancel would protect them from a slip,
+  but the ticket allows a late home only the checks of an open plan.
 
 ## Rules that must always hold
 1. Nobody else is shown my home corner, my limits or my walk. The planner sees only the route, the
@@ -22,6 +25,8 @@ None.
 10. No seat is empty while someone waits for it, and nobody passes me in a line.
 11. Nobody else is shown my booking, stop or times. Beyond the route and totals, nothing sent to
     others depends on my home, except through my having booked.
+12. A home that's given or changed after closing never changes the route, the totals or anyone else's
+    ride, and is as private as any other.
 
 ## Other rules
 - A street takes as long to walk either way. `one_way` binds only the shuttle, and `stairs` only riders.
@@ -41,7 +46,11 @@ None.
   while the plan is `closing` may still be counted, but never one who did so while it was open.
 - A planner may ride in their own plan. They count in its totals and in ranking routes, but never
   toward a stop's minimum.
-- Any member who has a plan's id may give a home.
+- Any member who has a plan's id may give a home, except while the plan is `closing`.
+- A rider who changes their home and is still served keeps their seat and their place in line. One
+  who is no longer served loses both in the same change, just as if they had canceled, and doesn't
+  get them back by changing it again.
+- A closed plan's quota of riders counts the homes that it has now, and not its `riders`.
 - A plan that closed before there was a rule 4 keeps its route, totals and rides.
 - A timetable or a booking whose body has the wrong shape gets 400 before any other refusal, as a home
   does. Any text that names no trip, even an empty one, gets `unknown_trip`.
