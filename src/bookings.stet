@@ -5,7 +5,7 @@ import server/http { Request, Response, SignedIn }
 import server/saved_state { Tx }
 import server/verbs { Verbs }
 import ./access
-import ./riders { ride_view }
+import ./riders { ride_view, RideInputs }
 import ./seating { Place, Seating }
 import ./state { database, passes_seats_on, State }
 import ./timetable { ClockTime }
@@ -21,7 +21,7 @@ pub fn add_routes(edit router: http.Router<Text>) {
 }
 
 // Where a served rider gets on. `stop` is a position in the route. Only `boarding_of` makes one.
-pub type Boarding { plan_id: Text, rider: Text, stop: Size, walk_seconds: Size }
+pub type Boarding { plan_id: Text, rider: Text, inputs: RideInputs, stop: Size, walk_seconds: Size }
 
 pub fn boarding_of(state: State, caller: SignedIn<Text>, id: Str) -> Boarding {
   claim succeeds
@@ -39,16 +39,23 @@ pub fn boarding_of(state: State, caller: SignedIn<Text>, id: Str) -> Boarding {
   stop = plan.outcome().stops.find_where(corner => plan.map.corners[corner] == name)
     else panic("a ride's stop is on the route")
 
-  Boarding { plan_id: id, rider: caller.id, stop, walk_seconds: walk.seconds }
+  inputs = RideInputs(plan, access.own_home(state, caller, id))
+  Boarding { plan_id: id, rider: caller.id, inputs, stop, walk_seconds: walk.seconds }
+}
+
+// Searches the map again only if the rider has changed their home since `earlier` was worked out.
+pub fn boarding_now(state: State, caller: SignedIn<Text>, earlier: Boarding) -> Boarding {
+  id = earlier.plan_id
+  inputs = RideInputs(access.plan(state, id), access.own_home(state, caller, id))
+  if inputs == earlier.inputs { earlier } else { boarding_of(state, caller, id) }
 }
 
 data WantedTrip is Json { trip: Text }
 
 fn book(caller: SignedIn<Text>, request: Request, id: Str, wanted: WantedTrip) -> Response {
-  // This searches the map, which other writers shouldn't have to wait for. It can't go out of date,
-  // since a closed plan's route is final, and its homes can only be withdrawn.
-  boarding = database.read(request, state => boarding_of(state, caller, id))
+  earlier = database.read(request, state => boarding_of(state, caller, id))
   database.write(request, caller, (state, tx) => {
+    boarding = boarding_now(state, caller, earlier)
     save_booking(edit state, tx, boarding, wanted.trip)
     http.json_of(200, booked_view(state, caller, boarding))
   })

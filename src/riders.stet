@@ -8,7 +8,7 @@ import server/verbs { Verbs }
 import ./access
 import ./home { Home, Rider, WalkLimit }
 import ./placement { Outcome, place_stops }
-import ./state { database, passes_seats_on, State }
+import ./state { database, passes_seats_on, Plan, State }
 import ./street_map { CornerName, StreetMap, Corner }
 import ./terms { Terms }
 import ./walking { can_be_served, Footpaths, serves, Walk }
@@ -72,6 +72,14 @@ pub fn remove_home(edit state: State, tx: Tx, id: Str) -> Response {
 
   state.remove_home(access.own_key(state, tx.user_id, id))
   http.empty(204)
+}
+
+// All that a ride depends on. Other writers shouldn't have to wait for a search of the map, so a
+// handler searches before its change, and the change checks that these are still the same.
+pub data RideInputs { map: Frozen<StreetMap>, stops: List<Corner>, home: Home }
+
+pub fn RideInputs.new(plan: Plan, home: Home) -> RideInputs {
+  RideInputs { map: plan.map, stops: plan.outcome().stops, home }
 }
 
 // `corners` runs from the rider's home to their stop.
