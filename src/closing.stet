@@ -1,4 +1,4 @@
-// Closing a plan. The request only stops new homes from coming in. Placing the stops can take
+// Closing a plan. The request only holds off new homes. Placing the stops can take
 // seconds, so it's a job, which is saved in the same change and so survives a restart.
 import cores
 import error

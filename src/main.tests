@@ -239,27 +239,32 @@ test "only the planner closes a plan, and after that nothing changes its outcome
     outcome = close(pat, id).json_at("")
 
     expect pat.post("/plans/{id}/close", "").status() == 409
-    expect give_home(each(pat, ann), id, "quay").status() == 409
+    expect give_home(each(pat, ann), id, "quay").status() == 204
+    expect pat.get("/plans/{id}").json_at("") == outcome
     expect ann.delete("/plans/{id}/home").status() == 204
     expect pat.get("/plans/{id}").json_at("") == outcome
   })
 }
 
-test "when homes and two closings race, exactly the accepted homes are counted" with scenarios {
+test "when homes and two closings race, exactly the homes in time are counted" with scenarios {
   with_server(() => {
     pat = sign_up("pat")
     (id, riders) = (create_plan(pat), [sign_up("ann"), sign_up("bo"), sign_up("cy")])
-    statuses = simulate(only: [], () => tasks.map_index(5, i => {
-      if i < 3 {
-        give_home(riders[i], id, "hill").status()
-      } else {
-        pat.post("/plans/{id}/close", "").status()
-      }
+    replies = simulate(only: [], () => tasks.map_index(5, i => {
+      if i < 3 { give_home(riders[i], id, "hill") } else { pat.post("/plans/{id}/close", "") }
     }))
 
+    statuses = replies.map(reply => reply.status())
     expect statuses[..3].all(status => status == 204 or status == 409)
     expect statuses[3..].sorted() == [202, 409]
-    expect closed_plan(pat, id).int_at("riders") == statuses.count(status => status == 204)
+    for i, rider in riders {
+      expect rider.get("/plans/{id}/home").status() == if statuses[i] == 204 { 200 } else { 404 }
+    }
+
+    // The closing's reply counts the homes that came before it. The others are late or refused.
+    closing = replies[if statuses[3] == 202 { 3 } else { 4 }]
+    expect closing.int_at("riders") <= statuses.count(status => status == 204)
+    expect closed_plan(pat, id).int_at("riders") == closing.int_at("riders")
   })
 }
 
@@ -832,6 +837,135 @@ test "deleting a plan, or its planner's account, deletes its timetable and booki
     expect pat.delete(each("/plans/{id}", "/me")).status() == 204
     expect becomes_true(1m, () => tables.all(name => stored_rows(name).is_empty()))
     expect ann.get("/plans/{id}/booking").status() == 404
+  })
+}
+
+// ## Homes after closing
+
+fn ride(rider: TestClient, id: Str) -> Text { rider.get("/plans/{id}/ride").json_at("") }
+
+// What each rider is shown of their own home, ride and booking.
+fn own_views(riders: [TestClient], id: Str) -> List<Text> {
+  riders.flat_map(rider => {
+    [rider.get("/plans/{id}/home").json_at(""), ride(rider, id), booking(rider, id)]
+  })
+}
+
+const ride_from_e = `{"served":true,"stop":"d","walk":{"seconds":30,"corners":["e","d"]}}`
+const early_from_e = `{"seat":{"trip":"early","stop":"d","pickup":"07:57","leave_home":"07:56"}}`
+
+test "a home that's given after closing counts at once, and leaves the plan as it was"
+    with scenarios {
+  with_server(() => {
+    Commute { id, pat, ann, bo, cy, di, ed } = closed_commute()
+    expect set_trips(pat, id, [("early", "08:00", 3)]).status() == 200
+    (fay, gus) = (sign_up("fay"), sign_up("gus"))
+    (closed, cy_and_di) = (pat.get("/plans/{id}").body, own_views([cy, di], id))
+
+    expect give_home(fay, id, "e", 30).status() == 204
+    expect ride(fay, id) == ride_from_e and book(fay, id, "early").json_at("") == early_from_e
+    expect pat.get("/plans/{id}").body == closed
+
+    expect give_home(gus, id, "c", 399).status() == 204
+    expect gus.get("/plans/{id}/home").json_at("")
+      == `{"corner":"c","max_walk_seconds":399,"avoid_stairs":false}`
+    expect ride(gus, id) == `{"served":false}`
+    expect refusal_of(book(gus, id, "early")) == (409, "not_served")
+    expect pat.get("/plans/{id}").body == closed
+
+    expect give_home(ed, id, "work", 400).status() == 204
+    expect ride(ed, id)
+      == `{"served":true,"stop":"d","walk":{"seconds":400,"corners":["work","d"]}}`
+    expect book(ed, id, "early").json_at("")
+      == `{"seat":{"trip":"early","stop":"d","pickup":"07:57","leave_home":"07:50"}}`
+    expect pat.get("/plans/{id}").body == closed
+
+    expect book(ann, id, "early").json_at("")
+      == `{"seat":{"trip":"early","stop":"b","pickup":"07:54","leave_home":"07:47"}}`
+    expect give_home(ann, id, "e", 30).status() == 204
+    expect booking(ann, id) == early_from_e and counts(pat, id) == [(3, 0)]
+    expect pat.get("/plans/{id}").body == closed
+
+    expect bo.delete("/plans/{id}/home").status() == 204
+    expect give_home(bo, id, "b", 0).status() == 204
+    expect ride(bo, id) == `{"served":true,"stop":"b","walk":{"seconds":0,"corners":["b"]}}`
+    expect book(bo, id, "early").json_at("") == `{"waiting":{"trip":"early","place":1}}`
+    expect pat.get("/plans/{id}").body == closed
+
+    riders = [ann, bo, cy, di, ed, fay, gus]
+    shown = own_views(riders, id)
+    for rider in riders {
+      expect refusal_of(give_home(rider, id, "z")) == (400, "unknown_corner")
+    }
+
+    expect cy.get("/plans/{id}/home").text_at("corner") == "e" and ride(cy, id) == ride_from_e
+    expect own_views([cy, di], id) == cy_and_di
+
+    kill()
+    start([])
+    expect own_views(riders, id) == shown and pat.get("/plans/{id}").body == closed
+  })
+}
+
+test "a plan that closed with no stops takes a home, and doesn't serve it" with scenarios {
+  with_server(() => {
+    (pat, fay) = (sign_up("pat"), sign_up("fay"))
+    id = pat.post("/plans", line_plan).text_at("id")
+    closed = close(pat, id)
+    expect closed.int_at("route.stops.size") == 0
+    expect give_home(fay, id, "b", 400).status() == 204
+    expect ride(fay, id) == `{"served":false}` and pat.get("/plans/{id}").body == closed.body
+  })
+}
+
+test "a home is refused while its plan is closing, and taken once it's closed" with scenarios {
+  with_server(() => {
+    Commute { id, pat, .. } = open_commute()
+    fay = sign_up("fay").with_header("idempotency-key", "k")
+
+    // The slow disk keeps the outcome from being saved before the home arrives.
+    set_disk_fault(:slow(2s))
+    (closing, refusal) = tasks.all(
+      () => pat.post("/plans/{id}/close", ""),
+      () => {
+        wait(1s)
+        give_home(fay, id, "e", 30)
+      },
+    )
+
+    set_disk_fault(:ok)
+    expect closing.status() == 202 and refusal_of(refusal) == (409, "not_open")
+    expect refusal.text_at("message").contains("try again shortly")
+    expect route_and_totals(closed_plan(pat, id)) == (`{"stops":["b","d"],"seconds":360}`, 4, 5)
+    expect fay.get("/plans/{id}/home").status() == 404
+    expect give_home(fay, id, "e", 30).status() == 204 and ride(fay, id) == ride_from_e
+  })
+}
+
+test "a rider who moves keeps their seat and place only if they're still served" with scenarios {
+  with_server(() => {
+    Commute { id, pat, ann, bo, cy, di, .. } = closed_commute()
+    expect set_trips(pat, id, [("early", "08:00", 1), ("late", "09:00", 1)]).status() == 200
+    for (rider, trip) in [(ann, "late"), (bo, "early"), (bo, "late")] {
+      expect book(rider, id, trip).status() == 200
+    }
+
+    // Bo and then Di wait for Ann's seat, and Cy waits for Bo's.
+    expect book(di, id, "late").int_at("waiting.place") == 2
+    expect book(cy, id, "early").int_at("waiting.place") == 1
+    expect give_home(bo, id, "e", 30).status() == 204
+    expect bo.get("/plans/{id}/booking").text_at("seat.stop") == "d"
+    expect bo.get("/plans/{id}/booking").int_at("waiting.place") == 1
+
+    expect give_home(bo, id, "e", 29).status() == 204
+    expect booking(bo, id) == "\{}" and booking(cy, id) == early_from_e
+    expect booking(di, id) == `{"waiting":{"trip":"late","place":1}}`
+
+    // Moving back restores nothing, and a rider who only waits loses that too.
+    expect give_home(bo, id, "e", 30).status() == 204 and booking(bo, id) == "\{}"
+    expect book(bo, id, "late").int_at("waiting.place") == 2
+    expect give_home(di, id, "c", 0).status() == 204 and booking(di, id) == "\{}"
+    expect counts(pat, id) == [(1, 0), (1, 1)]
   })
 }
 

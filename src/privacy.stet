@@ -12,7 +12,7 @@ import ./bookings { Boarding }
 import ./closing
 import ./home { Home }
 import ./plans
-import ./riders { NamedHome }
+import ./riders { NamedHome, Reach }
 import ./state { HomeKey, Plan, State }
 import ./timetable { Trips }
 import ./trips
@@ -188,10 +188,11 @@ pub fn home_changes_no_new_home(
   tx: Tx,
   id: Str,
   given: NamedHome,
+  earlier: Reach?,
 ) -> ProofOnly<Bool> fails nothing {
   claim result
 
-  swap.changes_no_write(state, draft => riders.save_home(edit draft, tx, id, given))
+  swap.changes_no_write(state, draft => riders.save_home(edit draft, tx, id, given, earlier))
 }
 
 pub fn home_changes_no_withdrawal(state: State, swap: Swap, tx: Tx, id: Str) -> ProofOnly<Bool>

@@ -8,30 +8,51 @@ import server/verbs { Verbs }
 import ./access
 import ./home { Home, Rider, WalkLimit }
 import ./placement { Outcome, place_stops }
-import ./state { database, passes_seats_on, Plan, State }
+import ./state { database, HomeKey, passes_seats_on, Plan, State }
 import ./street_map { CornerName, StreetMap, Corner }
 import ./terms { Terms }
 import ./walking { can_be_served, Footpaths, serves, Walk }
 
 // No path names a rider, so there's no way to ask about anyone but yourself.
 pub fn add_routes(edit router: http.Router<Text>) {
-  router.write("PUT /plans/:id/home", give_home)
   router.read("GET /plans/:id/home", show_home)
-  router.with(passes_seats_on, group => group.write("DELETE /plans/:id/home", withdraw_home))
   router.read("GET /plans/:id/ride", show_ride)
+  router.with(passes_seats_on, group => {
+    group.write("PUT /plans/:id/home", give_home)
+    group.write("DELETE /plans/:id/home", withdraw_home)
+  })
 }
 
 // `avoid_stairs` has no default, since a wrong guess could send someone up a flight of stairs.
 pub data NamedHome is Json { corner: CornerName, max_walk_seconds: WalkLimit, avoid_stairs: Bool }
 
-fn give_home(caller: SignedIn<Text>, request: Request, id: Str, given: NamedHome) -> Response {
-  database.write(request, caller, (state, tx) => save_home(edit state, tx, id, given))
+fn NamedHome.on(self, map: StreetMap) -> Home? {
+  NamedHome { max_walk_seconds, avoid_stairs, .. } = self
+  Home { corner: try map.corners.find(@corner), max_walk_seconds, avoid_stairs }
 }
 
-pub fn save_home(edit state: State, tx: Tx, id: Str, given: NamedHome) -> Response {
-  // A home on an open plan's map is accepted, and is saved as it was given.
+fn give_home(caller: SignedIn<Text>, request: Request, id: Str, given: NamedHome) -> Response {
+  earlier = database.read(request, state => reach_if_booked(state, caller, id, given))
+  database.write(request, caller, (state, tx) => save_home(edit state, tx, id, given, earlier))
+}
+
+// Only a rider with a booking to lose needs the map to be searched. Refusing is left to the change.
+pub fn reach_if_booked(state: State, caller: SignedIn<Text>, id: Str, given: NamedHome) -> Reach? {
+  if not state.seating.has_booking((id, caller.id)) { return none }
+  plan = access.plan(state, id)
+  Reach.of(RideInputs(plan, try given.on(plan.map)))
+}
+
+pub fn save_home(
+  edit state: State,
+  tx: Tx,
+  id: Str,
+  given: NamedHome,
+  earlier: Reach?,
+) -> Response {
+  // A home on the map is accepted unless the plan is closing, and is saved as it was given.
   claim if state.plans.row(id) is some(plan)
-      and plan.stage is :open
+      and plan.stage is not :closing
       and plan.map.corners.has(given.corner) {
     succeeds
       and access.home_of(state, id, tx.user_id) is some(home)
@@ -43,13 +64,18 @@ pub fn save_home(edit state: State, tx: Tx, id: Str, given: NamedHome) -> Respon
   }
 
   plan = access.plan(state, id)
-  plan.check_open()
-  corner = plan.map.corners.find(given.corner)
+  plan.check_takes_homes()
+  home = given.on(plan.map)
     else fail error.bad_request("that corner isn't on the map", code: "unknown_corner")
 
-  NamedHome { max_walk_seconds, avoid_stairs, .. } = given
-  home = Home { corner, max_walk_seconds, avoid_stairs }
-  state.homes.put((id, tx.user_id), Private(tx.user_id, home))
+  key: HomeKey = (id, tx.user_id)
+  state.homes.put(key, Private(tx.user_id, home))
+  if plan.stage is :closed(_)
+      and state.seating.has_booking(key)
+      and not is_served(RideInputs(plan, home), earlier) {
+    state.seating.cancel(key)
+  }
+
   http.empty(204)
 }
 
@@ -80,6 +106,19 @@ pub data RideInputs { map: Frozen<StreetMap>, stops: List<Corner>, home: Home }
 
 pub fn RideInputs.new(plan: Plan, home: Home) -> RideInputs {
   RideInputs { map: plan.map, stops: plan.outcome().stops, home }
+}
+
+// What a search of the map found for these inputs.
+pub type Reach { inputs: RideInputs, is_served: Bool }
+
+fn Reach.of(take inputs: RideInputs) -> Reach {
+  Reach { is_served: ride(inputs.map, inputs.stops, inputs.home).served, inputs }
+}
+
+// Searches the map only if `earlier` doesn't say, as when the rider has booked in the meantime.
+fn is_served(inputs: RideInputs, earlier: Reach?) -> Bool {
+  if earlier is some(reach) and reach.inputs == inputs { return reach.is_served }
+  Reach.of(inputs).is_served
 }
 
 // `corners` runs from the rider's home to their stop.

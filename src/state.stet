@@ -16,7 +16,7 @@ const most_homes_per_rider = 100
 
 pub type PlanName = Text where 1 <= it.size <= 200
 
-// A plan that's `closing` takes no more homes, and is waiting for its stops to be placed.
+// A plan that's `closing` is waiting for its stops to be placed, and takes no homes meanwhile.
 pub type Stage = open | closing | closed(Outcome)
 
 pub data Plan {
@@ -30,6 +30,12 @@ pub data Plan {
 pub fn Plan.check_open(self) {
   if @stage is not :open {
     fail error.conflict("the plan is no longer open", code: "not_open")
+  }
+}
+
+pub fn Plan.check_takes_homes(self) {
+  if @stage is :closing {
+    fail error.conflict("the stops are being placed, so try again shortly", code: "not_open")
   }
 }
 
@@ -156,10 +162,11 @@ pub State is saved_state.Stored {
     proved require kept_closes_once
 
     given_in_time = homes.all_changes(before.homes, ((plan_id, _), _, new_home) => {
-      new_home is none or plans.get(plan_id)?.stage == :open
+      new_home is none or plans.get(plan_id)?.stage is some(:open | :closed(_))
     })
 
-    kept_given_in_time = tx.keeps_rule("a home can be given only to an open plan", given_in_time)
+    kept_given_in_time =
+      tx.keeps_rule("a home can be given only to an open or a closed plan", given_in_time)
     proved require kept_given_in_time
 
     only_own_homes = homes.all_changes(before.homes, ((plan_id, rider), _, new_home) => {

@@ -73,14 +73,14 @@ test "a plan is closed once, by its planner, and its outcome is final" {
   expect not may_move(each("pat", ""), closed, each(Stage.open, :closing, closed_with(riders: 3)))
 }
 
-test "a home can be given only to an open plan, but can always be withdrawn" {
-  before = state_at(each(Stage.closing, closed_with(riders: 1)))
-  expect not is_allowed(before, "bo", state => state.homes.put(("p", "bo"), sealed_home("bo")))
-  expect not is_allowed(
-    before,
-    "ann",
-    state => state.homes.put(("p", "ann"), sealed_home("ann", 1)),
-  )
+test "a home can't be given while its plan is closing, but can always be withdrawn" {
+  stage = each(Stage.open, :closing, closed_with(riders: 1))
+  before = state_at(stage)
+  for rider in ["bo", "ann"] {
+    expect is_allowed(before, rider, state => state.homes.put(("p", rider), sealed_home(rider, 1)))
+      == (stage is not :closing)
+  }
+
   expect is_allowed(before, "ann", state => state.homes.remove(("p", "ann")))
 }
 
