@@ -851,6 +851,19 @@ fn own_views(riders: [TestClient], id: Str) -> List<Text> {
   })
 }
 
+// Sends the second request while a slow disk holds up the first one's change. So the second reads
+// the state from before that change, and makes its own straight after it.
+fn overlap(first: concurrent fn() -> Reply, second: concurrent fn() -> Reply) -> (Reply, Reply) {
+  set_disk_fault(:slow(2s))
+  replies = tasks.all(first, () => {
+    wait(1s)
+    second()
+  })
+
+  set_disk_fault(:ok)
+  replies
+}
+
 const ride_from_e = `{"served":true,"stop":"d","walk":{"seconds":30,"corners":["e","d"]}}`
 const early_from_e = `{"seat":{"trip":"early","stop":"d","pickup":"07:57","leave_home":"07:56"}}`
 
@@ -922,18 +935,9 @@ test "a home is refused while its plan is closing, and taken once it's closed" w
   with_server(() => {
     Commute { id, pat, .. } = open_commute()
     fay = sign_up("fay").with_header("idempotency-key", "k")
+    (closing, refusal) =
+      overlap(() => pat.post("/plans/{id}/close", ""), () => give_home(fay, id, "e", 30))
 
-    // The slow disk keeps the outcome from being saved before the home arrives.
-    set_disk_fault(:slow(2s))
-    (closing, refusal) = tasks.all(
-      () => pat.post("/plans/{id}/close", ""),
-      () => {
-        wait(1s)
-        give_home(fay, id, "e", 30)
-      },
-    )
-
-    set_disk_fault(:ok)
     expect closing.status() == 202 and refusal_of(refusal) == (409, "not_open")
     expect refusal.text_at("message").contains("try again shortly")
     expect route_and_totals(closed_plan(pat, id)) == (`{"stops":["b","d"],"seconds":360}`, 4, 5)
@@ -966,6 +970,111 @@ test "a rider who moves keeps their seat and place only if they're still served"
     expect book(bo, id, "late").int_at("waiting.place") == 2
     expect give_home(di, id, "c", 0).status() == 204 and booking(di, id) == "\{}"
     expect counts(pat, id) == [(1, 0), (1, 1)]
+  })
+}
+
+test "a booking goes by a home that was changed just before it" with scenarios {
+  with_server(() => {
+    Commute { id, pat, ann, .. } = closed_commute()
+    expect set_trips(pat, id, early_and_late).status() == 200
+    limit = each(30, 29)
+    (moved, booked) = overlap(() => give_home(ann, id, "e", limit), () => book(ann, id, "early"))
+
+    expect moved.status() == 204
+    if limit == 30 {
+      expect booked.json_at("") == early_from_e
+    } else {
+      expect refusal_of(booked) == (409, "not_served") and counts(pat, id) == [(0, 0), (0, 0)]
+    }
+  })
+}
+
+test "a change of home goes by a booking that was made just before it" with scenarios {
+  with_server(() => {
+    Commute { id, pat, ann, .. } = closed_commute()
+    expect set_trips(pat, id, early_and_late).status() == 200
+    limit = each(30, 29)
+    (booked, moved) = overlap(() => book(ann, id, "early"), () => give_home(ann, id, "e", limit))
+
+    expect booked.text_at("seat.stop") == "b" and moved.status() == 204
+    expect booking(ann, id) == if limit == 30 { early_from_e } else { "\{}" }
+  })
+}
+
+test "when riders move out of reach as they book, only the served rider is left with a seat"
+    with scenarios {
+  with_server(() => {
+    Commute { id, pat, ann, bo, cy, .. } = closed_commute()
+    expect set_trips(pat, id, [("early", "08:00", 1)]).status() == 200
+    expect book(bo, id, "early").status() == 200
+    statuses = simulate(only: [], () => tasks.map_index(4, i => match i {
+      0 => book(ann, id, "early").status()
+      1 => give_home(ann, id, "c", 0).status()
+      2 => give_home(bo, id, "c", 0).status()
+      else => book(cy, id, "early").status()
+    }))
+
+    expect statuses[0] is 200 | 409 and statuses[1..] == [204, 204, 200]
+    expect booking(cy, id) == early_from_e and counts(pat, id) == [(1, 0)]
+  })
+}
+
+test "whatever fails, a move out of reach and its seat's passing on are saved together"
+    with scenarios {
+  set_time_limit(5m)
+  with_server(() => {
+    Commute { id, pat, ann, cy, .. } = closed_commute()
+    expect set_trips(pat, id, [("early", "08:00", 1)]).status() == 200
+    for rider in [ann, cy] { expect book(rider, id, "early").status() == 200 }
+
+    moved = simulate(() => give_home(ann, id, "c", 0))
+    start([])
+
+    has_moved = ann.get("/plans/{id}/home").text_at("corner") == "c"
+    if moved.end is :status(204) { expect has_moved }
+    expect (booking(ann, id) == "\{}") == has_moved
+    expect (booking(cy, id) == early_from_e) == has_moved
+  })
+}
+
+// Fay gives a home only in the first world. Ann keeps her seat in both, but from another stop.
+test "nobody else can tell what a late home is, or that there is one" with scenarios {
+  set_time_limit(5m)
+  two_worlds.run(with_server, worlds => {
+    Commute { id, pat, ann, cy, .. } = closed_commute()
+    fay = sign_up("fay")
+    expect set_trips(pat, id, early_and_late).status() == 200
+    expect book(ann, id, "early").status() == 200
+    _ = worlds.secretly(owner: fay, outsiders: [pat, cy], () => give_home(fay, id, "e", 30))
+    _ = worlds.secretly_either(
+      owner: ann,
+      outsiders: [pat, cy],
+      () => give_home(ann, id, "e", 30),
+      () => give_home(ann, id, "b", 0, avoid_stairs: true),
+    )
+    for outsider in [pat, cy] {
+      _ = book(outsider, id, "early")
+      _ = set_trips(outsider, id, early_and_late)
+    }
+  })
+}
+
+test "nobody else can tell a move out of reach from a canceled booking" with scenarios {
+  set_time_limit(5m)
+  two_worlds.run(with_server, worlds => {
+    Commute { id, pat, ann, cy, .. } = closed_commute()
+    expect set_trips(pat, id, early_and_late).status() == 200
+    for rider in [ann, cy] { expect book(rider, id, "early").status() == 200 }
+    _ = worlds.secretly_either(
+      owner: ann,
+      outsiders: [pat, cy],
+      () => give_home(ann, id, "c", 0),
+      () => ann.delete("/plans/{id}/booking"),
+    )
+    for outsider in [pat, cy] {
+      _ = book(outsider, id, "early")
+      _ = set_trips(outsider, id, early_and_late)
+    }
   })
 }
 
