@@ -7,7 +7,8 @@ import sys
 import time
 
 sys.dont_write_bytecode = True
-from largest import RIDERS, call, homes_at_stops, in_parallel, largest_map, timed, with_members
+from largest import (RIDERS, call, corner, homes_at_stops, in_parallel, largest_map, timed,
+                     with_members)
 
 # A full plan is run alone. A smaller one shares the machine with the other scripts.
 MOST_SECONDS = 1 if RIDERS == 10_000 else 10
@@ -42,6 +43,7 @@ def closed_plan(planner, riders):
 
 def try_timetable(planner, riders):
     plan = closed_plan(planner, riders)
+    closed = call(200, "GET", plan, planner)
 
     def set_seats(seats):
         trips = [{"name": name, "arrive": "08:00", "seats": n} for name, n in zip(NAMES, seats)]
@@ -66,15 +68,25 @@ def try_timetable(planner, riders):
     set_seats([500] * 48)
     assert sum(counts("booked")) == len(riders)
 
+    # Everyone moves to a far corner, with the longest walk, and keeps their seat.
+    far = {"corner": corner(40, 40), "max_walk_seconds": 7_200, "avoid_stairs": True}
+    timed("late homes", lambda: in_parallel(
+        lambda rider: quick_call("move", 204, "PUT", plan + "/home", rider, far), riders))
+    assert sum(counts("booked")) == len(riders)
+
     # Every trip is full, and its riders wait for the next. One free seat then goes round and round.
-    exits = [("give up a seat", plan + "/booking"), ("withdraw", plan + "/home"), ("leave", "/me")]
-    for shift, (what, path) in enumerate(exits, 1):
+    exits = [("give up a seat", "DELETE", plan + "/booking", None),
+             ("withdraw", "DELETE", plan + "/home", None),
+             ("leave", "DELETE", "/me", None),
+             ("move out of reach", "PUT", plan + "/home", {**far, "max_walk_seconds": 0})]
+    for shift, (what, method, path, body) in enumerate(exits, 1):
         set_seats(counts("booked"))
         book_all(shift)
         waiting = sum(counts("waiting"))
-        quick_call(what, 204, "DELETE", path, riders.pop())
+        quick_call(what, 204, method, path, riders.pop(), body)
         assert sum(counts("waiting")) < waiting / 4 and sum(counts("booked")) == len(riders)
 
+    assert call(200, "GET", plan, planner) == closed
     set_seats([500] * 24)
     assert sum(counts("booked")) < len(riders)
     quick_call("delete the plan", 204, "DELETE", plan, planner)
