@@ -7,6 +7,7 @@ import server/saved_state { Tx }
 import ./home { Home, Rider }
 import ./seating { Booking }
 import ./state { HomeKey, Plan, State }
+import ./walking { can_be_served }
 
 // A plan's id is its invitation, so any member who has the id may read the plan.
 pub fn plan(state: State, id: Str) -> Plan { error.found(state.plans.get(id)) }
@@ -57,6 +58,13 @@ pub fn homes_at_closing(state: State, plan_id: Str) -> List<Rider> {
 pub spec fn home_of(state: State, plan_id: Str, rider: Str) -> Home? {
   sealed = try state.homes.row((plan_id, rider))
   sealed.read(private_rows.read_as(sealed.owner))
+}
+
+pub spec fn is_served(state: State, plan_id: Str, rider: Str) -> Bool {
+  state.plans.row(plan_id) is some(plan)
+    and plan.stage is :closed(outcome)
+    and home_of(state, plan_id, rider) is some(home)
+    and can_be_served(plan.map, outcome.stops, home)
 }
 
 pub spec fn homes_in(state: State, plan_id: Str) -> [Rider] {

@@ -9,7 +9,6 @@ import ./riders { ride_view, RideInputs }
 import ./seating { Place, Seating }
 import ./state { database, passes_seats_on, State }
 import ./timetable { ClockTime }
-import ./walking { can_be_served }
 
 // No path names a rider, so there's no way to ask about anyone but yourself.
 pub fn add_routes(edit router: http.Router<Text>) {
@@ -22,13 +21,10 @@ pub fn add_routes(edit router: http.Router<Text>) {
 
 // Where a served rider gets on. `stop` is a position in the route. Only `boarding_of` makes one.
 pub type Boarding { plan_id: Text, rider: Text, inputs: RideInputs, stop: Size, walk_seconds: Size }
+  claim @inputs.have_ride()
 
 pub fn boarding_of(state: State, caller: SignedIn<Text>, id: Str) -> Boarding {
-  claim succeeds
-    == (state.plans.row(id) is some(plan)
-      and plan.stage is :closed(outcome)
-      and access.home_of(state, id, caller.id) is some(home)
-      and can_be_served(plan.map, outcome.stops, home))
+  claim succeeds == access.is_served(state, id, caller.id)
   claim if succeeds { result.plan_id == id and result.rider == caller.id }
 
   ride = ride_view(state, caller, id)
@@ -45,6 +41,12 @@ pub fn boarding_of(state: State, caller: SignedIn<Text>, id: Str) -> Boarding {
 
 // Searches the map again only if the rider has changed their home since `earlier` was worked out.
 pub fn boarding_now(state: State, caller: SignedIn<Text>, earlier: Boarding) -> Boarding {
+  require earlier.rider == caller.id
+  claim succeeds == access.is_served(state, earlier.plan_id, caller.id)
+  claim if succeeds {
+    result.plan_id == earlier.plan_id and result.rider == caller.id
+  }
+
   id = earlier.plan_id
   inputs = RideInputs(access.plan(state, id), access.own_home(state, caller, id))
   if inputs == earlier.inputs { earlier } else { boarding_of(state, caller, id) }

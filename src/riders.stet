@@ -60,7 +60,13 @@ pub fn save_home(
       and home.max_walk_seconds == given.max_walk_seconds
       and home.avoid_stairs == given.avoid_stairs
   } else {
-    fails
+    fails and identical(state, old state)
+  }
+
+  // A rider who is served keeps their seat and their place, and so does everyone else.
+  claim if access.is_served(state, id, tx.user_id)
+      or not (old state).seating.has_booking((id, tx.user_id)) {
+    identical(state.seating, old state.seating)
   }
 
   plan = access.plan(state, id)
@@ -108,8 +114,11 @@ pub fn RideInputs.new(plan: Plan, home: Home) -> RideInputs {
   RideInputs { map: plan.map, stops: plan.outcome().stops, home }
 }
 
+pub spec fn RideInputs.have_ride(self) -> Bool { can_be_served(@map, @stops, @home) }
+
 // What a search of the map found for these inputs.
 pub type Reach { inputs: RideInputs, is_served: Bool }
+  claim @is_served == @inputs.have_ride()
 
 fn Reach.of(take inputs: RideInputs) -> Reach {
   Reach { is_served: ride(inputs.map, inputs.stops, inputs.home).served, inputs }
@@ -117,6 +126,8 @@ fn Reach.of(take inputs: RideInputs) -> Reach {
 
 // Searches the map only if `earlier` doesn't say, as when the rider has booked in the meantime.
 fn is_served(inputs: RideInputs, earlier: Reach?) -> Bool {
+  claim result == inputs.have_ride()
+
   if earlier is some(reach) and reach.inputs == inputs { return reach.is_served }
   Reach.of(inputs).is_served
 }

@@ -4,6 +4,7 @@ import server/http
 import server/private_rows { Private }
 import server/saved_state { Tx }
 import server/store
+import ./access
 import ./home { Home }
 import ./placement { Outcome }
 import ./seating { Seating }
@@ -226,6 +227,7 @@ pub State is saved_state.Stored {
     if not tx.skips_proof {
       proved require if before.seating.is_valid() { seating.is_valid() }
       proved require if before.has_homes_for_bookings() { after.has_homes_for_bookings() }
+      proved require if before.books_only_served_riders() { after.books_only_served_riders() }
     }
   }
 }
@@ -236,9 +238,16 @@ spec fn State.has_homes_for_bookings(self) -> Bool {
   }
 }
 
+spec fn State.books_only_served_riders(self) -> Bool {
+  every key: HomeKey {
+    if @seating.has_booking(key) { access.is_served(self, key.0, key.1) }
+  }
+}
+
 // Data from before there were timetables opens with the same empty seating.
 pub proof fn new_state_is_valid() {
   claim State {}.seating.is_valid(), State {}.has_homes_for_bookings()
+  claim State {}.books_only_served_riders()
 }
 
 fn guard_seating(before: Seating, after: Seating, edit tx: Tx) {
