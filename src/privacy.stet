@@ -1,8 +1,8 @@
 // Proves that what others are told doesn't depend on what's in a home. Nothing calls this code.
 //
 // So a home can reach them only through the outcome that's saved at closing, or by letting its
-// rider book. Each handler reaches the State only through functions that are named here, so put any
-// new logic in those.
+// rider book or keep a booking. Each handler reaches the State only through functions that are
+// named here, so put any new logic in those.
 import error
 import server/http { SignedIn }
 import server/private_rows { Private }
@@ -104,6 +104,30 @@ pub fn home_changes_no_other_boarding(
 
   if caller.id == swap.rider { return proof_only(true) }
   swap.changes_no_answer(edit state, saved => bookings.boarding_of(saved, caller, id))
+}
+
+pub fn home_changes_no_other_recheck(
+  edit state: State,
+  swap: Swap,
+  caller: SignedIn<Text>,
+  earlier: Boarding,
+) -> ProofOnly<Bool> fails nothing {
+  claim result
+
+  if caller.id == swap.rider { return proof_only(true) }
+  swap.changes_no_answer(edit state, saved => bookings.boarding_now(saved, caller, earlier))
+}
+
+pub fn home_changes_no_reach(
+  edit state: State,
+  swap: Swap,
+  caller: SignedIn<Text>,
+  id: Str,
+  given: NamedHome,
+) -> ProofOnly<Bool> fails nothing {
+  claim result
+
+  swap.changes_no_answer(edit state, saved => riders.reach_if_booked(saved, caller, id, given))
 }
 
 pub fn home_changes_no_other_booking(
@@ -232,4 +256,56 @@ pub fn home_changes_no_cancellation(state: State, swap: Swap, tx: Tx, id: Str) -
   claim result
 
   swap.changes_no_write(state, draft => bookings.remove_booking(edit draft, tx, id))
+}
+
+// ## Giving a home
+// The proofs above are about a home that's already saved, and these are about saving one.
+
+pub data Giving { plan_id: Text, home: NamedHome, earlier: Reach? }
+
+fn Giving.attempt(self, edit state: State, tx: Tx) {
+  _ = answer(() => riders.save_home(edit state, tx, @plan_id, @home, @earlier))
+}
+
+// It reaches no plan and no other home, and does no more to the seating than canceling would.
+pub fn giving_at_most_cancels(edit state: State, giving: Giving, tx: Tx) -> ProofOnly<Bool>
+    fails nothing {
+  claim result
+  claim identical(state.plans, old state.plans)
+  claim state.homes.differs_only_at(old state.homes, (giving.plan_id, tx.user_id))
+
+  kept = copy state.seating
+  var canceled = copy state.seating
+
+  // allow(lost-edit): it's only compared.
+  canceled.cancel((giving.plan_id, tx.user_id))
+  giving.attempt(edit state, tx)
+  proof_only(state.seating.has_same_rows(kept) or state.seating.has_same_rows(canceled))
+}
+
+pub fn late_home_changes_no_view(edit state: State, giving: Giving, tx: Tx) -> ProofOnly<Bool>
+    fails nothing {
+  claim result
+
+  if state.plans.get(giving.plan_id)?.stage is not :closed(_) { return proof_only(true) }
+  before = answer(() => views.plan_view(state, giving.plan_id))
+  giving.attempt(edit state, tx)
+  after = answer(() => views.plan_view(state, giving.plan_id))
+  proof_only(identical(before, after))
+}
+
+pub fn giving_changes_no_other_ride(
+  edit state: State,
+  giving: Giving,
+  tx: Tx,
+  caller: SignedIn<Text>,
+  id: Str,
+) -> ProofOnly<Bool> fails nothing {
+  claim result
+
+  if caller.id == tx.user_id { return proof_only(true) }
+  before = answer(() => riders.ride_view(state, caller, id))
+  giving.attempt(edit state, tx)
+  after = answer(() => riders.ride_view(state, caller, id))
+  proof_only(identical(before, after))
 }
