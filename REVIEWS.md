@@ -47,3 +47,57 @@ Each of these follows the rules as they're written, but could hurt a rider.
 6. **A member of many huge plans can't leave in one call.** With a seat in each of 14 plans, where all
    10,000 riders waited for the next trip, `DELETE /me` ran for 14 s and got 413 `over_memory`. With 13
    it worked, in 18 s. Withdrawing homes first works, as README.md says. It's unlikely in real use.
+
+## 2027-01-09, at 34027b3
+
+A second review, of what the one above didn't try. I found no new bug. The code is unchanged, so its
+bug and its six questions still stand.
+
+### What I tried, on the built server
+- Data from four older builds (4512718, 32a9585, 2b07015 and 68530c5), singly and in turn, each killed
+  just after a large plan was told to close. Routes, rides, bookings and logins were kept, closings
+  finished, and old plans took timetables and late homes. A build from before timetables refused the
+  newer data, and left it whole.
+- 400 drawn towns with one-way streets, stairs and a planner who rides, 240 of them with routes of 9 to
+  12 stops. By my own model, every order was the quickest, every total and minimum was right, and no
+  single change of a stop was better.
+- Full plans of 10,000 riders on a long road, a star and two dense maps, which closed in 1 to 13 s. The
+  star took longest. A road of over 2^32 seconds. Twelve kills in a row during one closing.
+- Deleting a plan, its trips or its planner, with 10,000 seats and 10,000 waits. Each took under a second.
+- Memory filled with maps, and a limit on the size of files. Writes were refused, and no accepted plan was
+  missing after a kill. With memory full, riders could still cancel, withdraw and leave.
+- A data folder behind a link, which worked; with a flipped bit, which stopped the start; and replaced
+  while in use, which got 503.
+- Misspelled, repeated and null fields, broken Unicode, NUL in trip names, and maps far over the limits.
+  One `idempotency-key` from several callers and several times at once, a race for the quota of plans,
+  and a name that's taken again after its member leaves. No corner or plan id reached the log, and no
+  code, password or token reached the log or the data folder.
+- In scenario tests that I didn't commit, 40 days with the server down, 400 idle days, and erasure. A
+  deleted plan left the files within 5 hours, even with restarts. But after a booking with an
+  `idempotency-key`, its stop's name stayed for 30 to 35 hours. That fits NOTES.md only if the day
+  for the reply and the day for the files are added up.
+
+### For the owner to decide
+Each of these follows the rules as they're written, but could hurt a rider.
+
+1. **The search can leave a third of the riders unserved when a route would serve them all.** Take six
+   villages. In each, the possible stops west, mid and east are in a line, 300 s apart on foot and 30 s by
+   road, and mid is 120 s by road from work. At west, and again at east, three riders walk 300 s and two
+   walk 100 s. The terms are 12 stops, 60 minutes and the default minimum of 3. The route had west and
+   east in one village and mid in the other five, and served 40 of 60, with 5 stops and 36 minutes to
+   spare. With the mids left off the list of possible stops, it served all 60, in 2,010 s. Two villages
+   show it too, with 16 of 20. README.md doesn't promise the best route, but nothing warns the planner,
+   and a plan closes only once. Should the search also try two stops in place of one?
+2. **Nobody but its rider can free one seat.** ann took the only seat, and didn't sign in for 400 days. She
+   still had it, and bo had to wait. Someone who leaves the employer keeps their seat in that way. So does
+   someone who forgets their password, who can't withdraw their home either, since there's no reset. The
+   planner can only drop the whole trip, with everyone's seats and places. And without `JOIN_CODES`, two
+   new accounts with the plan's id gave a stop as their home and took both seats of a trip, ahead of a
+   real rider. Should seats lapse, or should whoever runs the server be able to remove a member?
+3. **A walk doesn't say which of two streets to take.** a and b are joined by stairs of 60 s and a ramp of
+   200 s. A rider who avoids stairs and one who doesn't were both sent by `["a","b"]`. Only the seconds
+   differed, so the first has to read the map to learn that the short way has stairs.
+4. **The workplace can take a stop from those who need one.** On TICKET.md's map with w as a possible stop
+   too, and terms of 1 stop and a minimum of 2, three riders live at w and two at b, and all walk 0 s. The
+   route was w alone, in 0 s, and "served" the three. The two at b got no ride. Should a map that lists
+   the workplace as a stop be refused?
