@@ -464,6 +464,28 @@ test "a planner who can walk to every stop isn't shown twelve riders' corners" w
   })
 }
 
+// ## No stop at work
+
+test "the workplace can't take the only stop from riders who need one" with scenarios {
+  with_server(() => {
+    pat = sign_up("pat")
+    body = line_plan
+      .replace(`"max_stops":2`, `"max_stops":1`)
+      .replace(`"seconds_per_stop":30`, `"seconds_per_stop":0`)
+
+    refusal = pat.post("/plans", body.replace(`"c","d"]`, `"c","d","work"]`))
+    expect refusal.status() == 400 and refusal.text_at("error") == "bad_map"
+    expect refusal.text_at("message") == "possible_stops[4] is the workplace"
+
+    id = pat.post("/plans", body).text_at("id")
+    for i, corner in ["work", "work", "work", "b", "b"] {
+      expect give_home(sign_up("rider{i}"), id, corner, 0).status() == 204
+    }
+
+    expect route_and_totals(close(pat, id)) == (`{"stops":["b"],"seconds":300}`, 2, 5)
+  })
+}
+
 // ## Rides
 
 test "each rider gets their own stop and walk once the plan is closed" with scenarios {
