@@ -31,7 +31,8 @@
 ## Other rules
 - A street takes as long to walk either way. `one_way` binds only the shuttle, and `stairs` only riders.
 - A walk or a route that takes exactly its limit is within it.
-- A map is refused if a possible stop is listed twice, or has no road to the workplace.
+- A new map is refused if a possible stop is listed twice, is the workplace, or has no road to it. An
+  older plan whose map lists its workplace may still stop there.
 - Corners' names are matched exactly, including case.
 - A route is one trip from its first stop to the workplace, by the streets' driving times, with a
   wait at each stop.

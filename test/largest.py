@@ -66,8 +66,9 @@ def largest_map():
     streets = [{"from": a, "to": b, "walk_seconds": rng.randint(40, 80),
                 "drive_seconds": rng.randint(5, 15), "stairs": rng.random() < 0.1, "one_way": False}
                for a, b in ends]
+    workplace = grid.pop(grid.index((SIDE // 2, SIDE // 2)))
     stops = [corner(x, y) for x, y in rng.sample(grid, 500)]
-    return {"workplace": corner(SIDE // 2, SIDE // 2), "possible_stops": stops, "streets": streets}
+    return {"workplace": corner(*workplace), "possible_stops": stops, "streets": streets}
 
 
 def scattered_homes(riders, max_walk):
@@ -143,7 +144,7 @@ def try_spelling(planner, letter, indent):
 
     streets = [{"from": name(i), "to": name(i + 1), "walk_seconds": 86_400, "drive_seconds": 86_400,
                 "stairs": False, "one_way": False} for i in range(50_000)]
-    stops = [name(i) for i in range(500)]
+    stops = [name(i + 1) for i in range(500)]
     street_map = {"workplace": name(0), "possible_stops": stops, "streets": streets}
     body = {"name": "Spelled", "terms": {"max_stops": 1, "max_route_minutes": 1}, "map": street_map}
     plan = "/plans/" + call(201, "POST", "/plans", planner, body, indent=indent)["id"]
