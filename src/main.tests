@@ -1100,6 +1100,60 @@ test "nobody else can tell a move out of reach from a canceled booking" with sce
   })
 }
 
+// ## Repeats
+
+const one_seat_each: List<(Text, Text, Int)> = [("early", "08:00", 1), ("late", "09:00", 1)]
+const early_from_a = `{"seat":{"trip":"early","stop":"b","pickup":"07:54","leave_home":"07:47"}}`
+
+fn with_key(client: TestClient, key: Str) -> TestClient {
+  client.with_header("idempotency-key", key)
+}
+
+fn expect_first_reply(ann: TestClient, id: Str) {
+  reply = book(with_key(ann, "first"), id, "early")
+  expect reply.status() == 200 and reply.json_at("") == early_from_a
+}
+
+fn expect_refused_afresh(ann: TestClient, id: Str, status: Int, code: Str) {
+  for client in [ann, with_key(ann, "new")] {
+    expect refusal_of(book(client, id, "early")) == (status, code)
+  }
+}
+
+test "a booking's repeat gets the first reply, whatever has become of the home or the plan"
+    with scenarios {
+  with_server(() => {
+    Commute { id, pat, ann, .. } = closed_commute()
+    expect set_trips(pat, id, one_seat_each).status() == 200
+    expect_first_reply(ann, id)
+
+    expect ann.delete("/plans/{id}/home").status() == 204
+    expect_first_reply(ann, id)
+    expect_refused_afresh(ann, id, 404, "not_found")
+    expect counts(pat, id) == [(0, 0), (0, 0)]
+
+    expect give_home(ann, id, "a", 399).status() == 204
+    for is_restarted in [false, true] {
+      if is_restarted {
+        kill()
+        start([])
+      }
+
+      expect_first_reply(ann, id)
+      expect_refused_afresh(ann, id, 409, "not_served")
+      expect counts(pat, id) == [(0, 0), (0, 0)]
+    }
+
+    expect pat.delete(each("/plans/{id}", "/me")).status() == 204
+    wait(23h + 59m)
+    expect_first_reply(ann, id)
+    expect_refused_afresh(ann, id, 404, "not_found")
+
+    wait(2m)
+    expect book(with_key(ann, "first"), id, "early").status() == 404
+  })
+}
+
 // ## Accounts
 
 test "leaving deletes a rider's homes, and a planner's plans with the homes in them"
