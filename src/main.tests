@@ -4,8 +4,9 @@ import tasks
 import server/access_test { Customer }
 import server/request_search
 import server/scenarios {
-  Reply, TestClient, anonymous, as_user, becomes_true, checkpoint, day, kill, power_loss,
-  set_disk_fault, start, stored_rows, wait, write_file, run_command, count_files_containing,
+  Call, Reply, StoredRow, TestClient, anonymous, as_user, becomes_true, checkpoint, day, kill,
+  power_loss, set_disk_fault, start, stored_rows, wait, write_file, run_command,
+  count_files_containing,
 }
 import server/two_worlds
 import ./samples { town_json }
@@ -1151,6 +1152,62 @@ test "a booking's repeat gets the first reply, whatever has become of the home o
 
     wait(2m)
     expect book(with_key(ann, "first"), id, "early").status() == 404
+  })
+}
+
+// Every route that writes under /plans.
+type Write = create | close | delete | timetable | home(is_served: Bool) | withdraw | book | cancel
+
+type Writes = List<Write> where it.size <= 8
+
+fn Commute.request(self, write: Write, key: Str) -> Call {
+  (pat, ann, plan) = (with_key(@pat, key), with_key(@ann, key), "/plans/{@id}")
+  match write {
+    :create => pat.new_request("POST", "/plans", line_plan)
+    :close => pat.new_request("POST", "{plan}/close", "")
+    :delete => pat.new_request("DELETE", plan, "")
+    :timetable => {
+      trips = [SentTrip { name: "early", arrive: "08:00", seats: 1 }]
+      pat.new_request("PUT", "{plan}/timetable", json.object().put("trips", trips).finish())
+    }
+    :home(is_served) => {
+      home = json.object().put("corner", "a").put("avoid_stairs", false)
+      limit = if is_served { 400 } else { 399 }
+      ann.new_request("PUT", "{plan}/home", home.put("max_walk_seconds", limit).finish())
+    }
+    :withdraw => ann.new_request("DELETE", "{plan}/home", "")
+    :book => ann.new_request("PUT", "{plan}/booking", `{"trip":"early"}`)
+    :cancel => ann.new_request("DELETE", "{plan}/booking", "")
+  }
+}
+
+fn plan_rows() -> List<StoredRow> {
+  tables = ["plans", "homes", "seating.timetables", "seating.seats", "seating.waits"]
+  tables.flat_map(name => stored_rows(name))
+}
+
+test "any write's repeat gets the first reply and changes nothing, whatever came between" (
+  writes: Writes,
+) with scenarios {
+  with_server(() => {
+    commute = open_commute()
+    opening: List<Write> = [:create, :close, :timetable, :book]
+    var accepted = List<(Call, Reply)>()
+    for i, write in opening + writes {
+      request = commute.request(write, "key{i}")
+      reply = request.send()
+      if i < opening.size { expect reply.status() < 300 }
+      if reply.status() < 300 { accepted.push((request, reply)) }
+      if reply.status() == 202 { _ = closed_plan(commute.pat, commute.id) }
+
+      rows = plan_rows()
+      for (earlier, first) in accepted {
+        repeat = earlier.send()
+        expect repeat.status() == first.status() and repeat.body == first.body
+      }
+
+      expect plan_rows() == rows
+    }
   })
 }
 
