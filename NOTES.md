@@ -59,8 +59,13 @@
   move some of those riders to another trip.
 - Two riders who each wait for the other's full trip both go on waiting.
 - A rider with a home can read or delete their booking at any stage, even if they have none.
-- What's deleted may stay in the data folder's files for up to a day. The reply to a booking that had
-  an `idempotency-key` is kept for a day to answer its repeats, even if the rider withdraws.
+- What's deleted may stay in the data folder's files for up to a day.
+- For a day, a repeat of a write under `/plans` that was accepted with an `idempotency-key` gets the
+  first reply and changes nothing, whatever has become of the home or the plan. Another request under
+  that key gets 409 `key_reused`, unless its body has the wrong shape. A refusal isn't kept.
+- So a booking's reply, with its rider's stop and times, can stay in the data folder for up to two
+  days after the booking: one to answer repeats, and one to be erased. Withdrawing the home or deleting
+  the plan doesn't shorten that. Nothing is erased while the server is stopped.
 - A join's code is checked before its name and password, so only someone with a good code can learn
   from a join that a name is taken. A body that has no code as text gets `bad_code` too.
 - A used code stays used if it's taken out of the file and put back, or the server runs for a while

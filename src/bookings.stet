@@ -5,6 +5,7 @@ import server/http { Request, Response, SignedIn }
 import server/saved_state { Tx }
 import server/verbs { Verbs }
 import ./access
+import ./answers { answer }
 import ./riders { ride_view, RideInputs }
 import ./seating { Place, Seating }
 import ./state { database, passes_seats_on, State }
@@ -55,9 +56,9 @@ pub fn boarding_now(state: State, caller: SignedIn<Text>, earlier: Boarding) -> 
 data WantedTrip is Json { trip: Text }
 
 fn book(caller: SignedIn<Text>, request: Request, id: Str, wanted: WantedTrip) -> Response {
-  earlier = database.read(request, state => boarding_of(state, caller, id))
+  earlier = database.read(request, state => answer(() => boarding_of(state, caller, id)))
   database.write(request, caller, (state, tx) => {
-    boarding = boarding_now(state, caller, earlier)
+    boarding = boarding_now(state, caller, earlier.or_refuse())
     save_booking(edit state, tx, boarding, wanted.trip)
     http.json_of(200, booked_view(state, caller, boarding))
   })

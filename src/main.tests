@@ -1155,6 +1155,22 @@ test "a booking's repeat gets the first reply, whatever has become of the home o
   })
 }
 
+// The plan goes at once, so after that only the kept reply has the trip's name.
+test "the reply that's kept for repeats is out of the data folder within two days" with scenarios {
+  with_server(() => {
+    Commute { id, pat, ann, .. } = closed_commute()
+    expect set_trips(pat, id, [("the dawn run", "08:00", 1)]).status() == 200
+    wait(each(0h, 3h, 7h))
+    expect book(with_key(ann, "first"), id, "the dawn run").status() == 200
+    expect pat.delete("/plans/{id}").status() == 204
+
+    wait(23h)
+    expect count_files_containing("the dawn run") > 0
+    wait(25h)
+    expect count_files_containing("the dawn run") == 0
+  })
+}
+
 // Every route that writes under /plans.
 type Write = create | close | delete | timetable | home(is_served: Bool) | withdraw | book | cancel
 

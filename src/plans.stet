@@ -6,6 +6,7 @@ import server/http { Created, Reply, Request, Response, SignedIn }
 import server/saved_state { Tx }
 import server/verbs { Verbs }
 import ./access
+import ./answers { answer }
 import ./driving
 import ./state { database, Plan, PlanName, State }
 import ./street_map { MapError, NamedMap, StreetMap }
@@ -39,12 +40,12 @@ fn show_map(_: SignedIn<Text>, request: Request, id: Str) -> Response {
 data NewPlan is Json { name: PlanName, terms: Terms, map: NamedMap }
 
 fn create(caller: SignedIn<Text>, request: Request, new: NewPlan) -> Response {
-  map = request.compute(() => Frozen.of(checked_map(new.map)))
+  map = request.compute(() => answer(() => Frozen.of(checked_map(new.map))))
 
   // The id is also the riders' invitation, so it mustn't be guessable.
   id = codec.hex(Random.bytes(16))
   database.write(request, caller, (state, tx) => {
-    plan = Plan { planner: tx.user_id, name: new.name, terms: new.terms, map }
+    plan = Plan { planner: tx.user_id, name: new.name, terms: new.terms, map: map.or_refuse() }
     Created(add_plan(edit state, id, plan)).respond()
   })
 }

@@ -8,6 +8,7 @@ import server/http { SignedIn }
 import server/private_rows { Private }
 import server/saved_state { Tx }
 import ./access
+import ./answers { answer }
 import ./bookings { Boarding }
 import ./closing
 import ./home { Home }
@@ -17,12 +18,6 @@ import ./state { HomeKey, Plan, State }
 import ./timetable { Trips }
 import ./trips
 import ./views
-
-type Answer<T> = replied(T) | refused(error.Error)
-
-fn answer<T: Owned>(reply: fn() -> T fails error.Error) -> Answer<T> {
-  :replied(reply() catch refusal { return :refused(refusal) })
-}
 
 // Puts another home in place of one that a rider has given.
 pub data Swap { plan_id: Text, rider: Text, other_home: Home }
