@@ -1426,6 +1426,43 @@ test "the server says why it won't start with a short code or no file" with scen
   })
 }
 
+// ## Approved maps
+
+fn map_in(plan_body: Str) -> Text { json.parse(plan_body).at("map").json() }
+
+// Writes the file, and starts the server again with it.
+fn approve(maps: [Text]) {
+  write_file("maps.json", "[{maps.join(",")}]")
+  start(["APPROVED_MAPS=maps.json"])
+}
+
+fn post_plan(planner: TestClient, map: Str) -> Reply {
+  planner.post("/plans", line_plan.replace(map_in(line_plan), map))
+}
+
+// Each stop can be reached from just two corners, so a route of them would name riders' corners.
+test "a planner can't make up a map that has a stop for each pair of corners" with scenarios {
+  with_two_codes(() => {
+    var possible_stops = List<CornerName>(), streets = List<NamedStreet>()
+    for second in 0..32 {
+      for first in 0..second {
+        stop = CornerName("c{first}+c{second}")
+        possible_stops.push(stop)
+        streets.push(NamedStreet { from: stop, to: "work", drive_seconds: 30 })
+        for corner in [first, second] {
+          streets.push(NamedStreet { from: stop, to: "c{corner}", walk_seconds: 300 })
+        }
+      }
+    }
+
+    approve([map_in(line_plan)])
+    pat = as_user("pat").with_login(join("pat", first_code))
+    made_up = json.encode(NamedMap { workplace: "work", possible_stops, streets })
+    refusal = post_plan(pat, made_up)
+    expect refusal.status() == 403 and refusal.text_at("error") == "map_not_approved"
+  })
+}
+
 // ## Every route
 
 fn set_up_customer(name: Str) -> Customer {
