@@ -12,6 +12,7 @@ import server/private_rows
 import server/saved_state
 import ./access
 import ./accounts
+import ./approved_maps
 import ./bookings
 import ./closing
 import ./join_codes
@@ -40,7 +41,8 @@ fn sign_in(request: http.SignInRequest) -> auth.SignIn<Text> {
 }
 
 // HOSTS lists the names that the server answers to, and DATA is the folder for its data.
-// JOIN_CODES names the file of codes that people join with.
+// JOIN_CODES names the file of codes that people join with, and APPROVED_MAPS the file of maps that
+// plans may be made on.
 fn main() {
   system.private_file_modes()  // so that this machine's other users can't read what it saves
   host = settings.host("HOST") else "127.0.0.1"
@@ -52,7 +54,10 @@ fn main() {
   // Check the settings first, since opening the data may upgrade it, and that can't be undone.
   http_config.validate(host)
   admission = join_codes.read_admission()
-  with saved_state.Store = database.open(), settings.Given = settings.give(admission) {
+  approval = approved_maps.read_approval()
+  with settings.Given = settings.give(admission),
+      settings.Given = settings.give(approval),
+      saved_state.Store = database.open() {
     // Up to four cores serve requests. They share what's provided above, and each has its own
     // copy of anything that's created inside this call.
     cores.each(config.core_count(port), _ => {

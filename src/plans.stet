@@ -56,7 +56,7 @@ pub fn add_plan(edit state: State, id: Str, take plan: Plan) -> PlanView {
 }
 
 // A plan's map can't be changed later, so a stop that gives nobody a ride is refused now.
-fn checked_map(named: NamedMap) -> StreetMap {
+pub fn checked_map(named: NamedMap) -> StreetMap {
   map = named.numbered() catch e { fail bad_map(e) }
   if map.possible_stops.find(map.workplace) is some(stop) {
     fail error.bad_request("possible_stops[{stop}] is the workplace", code: "bad_map")

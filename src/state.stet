@@ -1,10 +1,12 @@
 // The stored data, and the rules that every change to it follows.
 import error
+import settings
 import server/http
 import server/private_rows { Private }
 import server/saved_state { Tx }
 import server/store
 import ./access
+import ./approved_maps { Approval }
 import ./home { Home }
 import ./placement { Outcome }
 import ./seating { Seating }
@@ -137,6 +139,16 @@ pub State is saved_state.Stored {
 
     kept_only_own_plans = tx.keeps_rule("only its planner can add or remove a plan", only_own_plans)
     proved require kept_only_own_plans
+
+    maps_are_approved = plans.all_changes(before.plans, (_, old_plan, new_plan) => {
+      match (old_plan, new_plan) {
+        (none, some(plan)) => settings.Given<Approval>.get().allows(plan.map)
+        _ => true
+      }
+    })
+
+    kept_maps_are_approved = tx.keeps_rule("a new plan's map is approved", maps_are_approved)
+    proved require kept_maps_are_approved
 
     terms_are_fixed = plans.all_changes(before.plans, (_, old_plan, new_plan) => {
       match (old_plan, new_plan) {

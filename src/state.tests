@@ -23,9 +23,18 @@ fn sample_state() -> State {
 }
 
 fn is_allowed(before: State, user_id: Str, make_edit: fn(edit State)) -> Bool {
+  is_allowed_under(:any_map, before, user_id, make_edit)
+}
+
+fn is_allowed_under(
+  approval: Approval,
+  before: State,
+  user_id: Str,
+  make_edit: fn(edit State),
+) -> Bool {
   var after = copy before, tx = saved_state.fake_tx(user_id, Moment.epoch())
   make_edit(edit after)
-  saved_state.run_rules(before, after, edit tx)
+  with settings.Given = settings.give(approval) { saved_state.run_rules(before, after, edit tx) }
   tx.broken_rule is none
 }
 
@@ -36,6 +45,20 @@ test "only its planner can add or remove a plan" {
   expect is_allowed(sample_state(), user, state => state.remove_plan("p")) == (user == "pat")
   expect is_allowed(sample_state(), user, state => state.plans.insert("q", plan_by("pat")))
     == (user == "pat")
+}
+
+test "a new plan's map is approved, and an older plan's needn't be" {
+  other = StreetMap { ..town(), possible_stops: [0] }
+  for maps in [List<StreetMap>(), [other], [other, town()]] {
+    (approval, before) = (Approval.only(maps), sample_state())
+    expect (maps.size == 2) == is_allowed_under(approval, before, "pat", state => {
+      state.plans.insert("q", plan_by("pat"))
+    })
+
+    expect is_allowed_under(approval, before, "pat", state => {
+      state.edit_plan(plan => plan.stage = :closing)
+    })
+  }
 }
 
 test "a plan's planner, terms and map never change" {

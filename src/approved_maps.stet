@@ -1,0 +1,43 @@
+// The maps that whoever runs the server vouches for. A made-up one can reveal riders' corners, and
+// the server can't tell it from a true one.
+import io
+import json
+import settings
+import ./plans { checked_map }
+import ./street_map { NamedMap, StreetMap }
+
+pub type Approval = any_map | only(maps: List<StreetMap>)
+
+// Corners are numbered in the order of the streets, so two maps that match are numbered alike.
+pub fn Approval.allows(self, map: StreetMap) -> Bool {
+  match self {
+    :any_map => true
+    :only(maps) => maps.has(map)
+  }
+}
+
+pub fn read_approval() -> Approval {
+  // `settings` takes an empty value as unset, which would let any map in after a slip in a script.
+  if Env.get("APPROVED_MAPS") is none { return :any_map }
+  file =
+    settings.path("APPROVED_MAPS") else fail settings.invalid("APPROVED_MAPS", "has to name a file")
+
+  bytes = io.read(file) catch e {
+    fail settings.invalid("APPROVED_MAPS", "the file can't be read: {e}")
+  }
+
+  :only(maps_in(bytes))
+}
+
+// Each map is read and checked just as a new plan's is.
+fn maps_in(bytes: [u8]) -> List<StreetMap> {
+  listed = json.decode_strict<List<NamedMap>>(bytes) catch e {
+    fail settings.invalid("APPROVED_MAPS", "the file isn't a list of maps: {e}")
+  }
+
+  List.filled_by(listed.size, index => {
+    checked_map(listed[index]) catch e {
+      fail settings.invalid("APPROVED_MAPS", "the map at [{index}] isn't valid: {e}")
+    }
+  })
+}
