@@ -27,6 +27,7 @@
     others depends on my home, except through my having booked.
 12. A home that's given or changed after closing never changes the route, the totals or anyone else's
     ride, and is as private as any other.
+13. With approved maps set, no plan is made on any other map.
 
 ## Other rules
 - A street takes as long to walk either way. `one_way` binds only the shuttle, and `stairs` only riders.
@@ -72,4 +73,6 @@
   without `JOIN_CODES`. A code that's sent while there's no such setting isn't used up.
 - A code's 16 characters are Unicode characters, not bytes. The server doesn't start if the file
   isn't UTF-8, or if `JOIN_CODES` is set but empty.
+- A street that's written from its other end makes a different map, even if it's two-way. The file of
+  approved maps is read as strictly as a request, so an unknown field in it stops the start.
 - One network address may sign up 600 accounts an hour.

@@ -2,11 +2,13 @@
 import codec
 import error
 import json { Json }
+import settings
 import server/http { Created, Reply, Request, Response, SignedIn }
 import server/saved_state { Tx }
 import server/verbs { Verbs }
 import ./access
 import ./answers { answer }
+import ./approved_maps { Approval }
 import ./driving
 import ./state { database, Plan, PlanName, State }
 import ./street_map { MapError, NamedMap, StreetMap }
@@ -46,6 +48,13 @@ fn create(caller: SignedIn<Text>, request: Request, new: NewPlan) -> Response {
   id = codec.hex(Random.bytes(16))
   database.write(request, caller, (state, tx) => {
     plan = Plan { planner: tx.user_id, name: new.name, terms: new.terms, map: map.or_refuse() }
+    if not settings.Given<Approval>.get().allows(plan.map) {
+      fail error.forbidden(
+        "whoever runs the server hasn't approved this map",
+        code: "map_not_approved",
+      )
+    }
+
     Created(add_plan(edit state, id, plan)).respond()
   })
 }
