@@ -578,6 +578,7 @@ fn set_trips(planner: TestClient, id: Str, trips: [(Text, Text, Int)]) -> Reply 
 }
 
 const early_and_late: List<(Text, Text, Int)> = [("early", "08:00", 1), ("late", "09:00", 2)]
+const one_seat_each: List<(Text, Text, Int)> = [("early", "08:00", 1), ("late", "09:00", 1)]
 
 fn refusal_of(reply: Reply) -> (Int, Text) { (reply.status(), reply.text_at("error")) }
 
@@ -722,6 +723,21 @@ test "riders take seats, wait in line, and move up as others leave or trips chan
     expect di.delete("/plans/{id}/home").status() == 204
     expect counts(pat, id) == [(0, 0), (0, 0)]
     expect cy.get("/plans/{id}/ride").body == ride
+  })
+}
+
+test "a slip in a trip's name is refused, and costs nobody their seat or wait" with scenarios {
+  with_server(() => {
+    Commute { id, pat, bo, cy, .. } = closed_commute()
+    expect set_trips(pat, id, one_seat_each).status() == 200
+    for rider in [bo, cy] { expect book(rider, id, "early").status() == 200 }
+    (shown, bookings) = (pat.get("/plans/{id}/timetable").body, own_views([bo, cy], id))
+
+    slip: List<(Text, Text, Int)> = [("Early", "08:00", 1), ("late", "09:00", 1)]
+    refusal = set_trips(pat, id, slip)
+    expect refusal.status() == 409 and refusal.text_at("error") == "seats_taken"
+    expect refusal.text_at("message").contains("early")
+    expect pat.get("/plans/{id}/timetable").body == shown and own_views([bo, cy], id) == bookings
   })
 }
 
@@ -1103,7 +1119,6 @@ test "nobody else can tell a move out of reach from a canceled booking" with sce
 
 // ## Repeats
 
-const one_seat_each: List<(Text, Text, Int)> = [("early", "08:00", 1), ("late", "09:00", 1)]
 const early_from_a = `{"seat":{"trip":"early","stop":"b","pickup":"07:54","leave_home":"07:47"}}`
 
 fn with_key(client: TestClient, key: Str) -> TestClient {
