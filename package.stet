@@ -14,4 +14,6 @@ limits src/main.stet
   // A booking is read only for its own rider, and made only for one who is served.
   only src/access may use src/seating.Seating.booking
   only src/bookings may use src/seating.Seating.book
+  // Only a timetable's own `drop` can take a trip's seats away.
+  only src/trips may use src/seating.Seating.set_timetable
   nobody may use saved_state.Tx.skip_proof

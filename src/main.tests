@@ -577,6 +577,16 @@ fn set_trips(planner: TestClient, id: Str, trips: [(Text, Text, Int)]) -> Reply 
   planner.put("/plans/{id}/timetable", json.object().put("trips", sent).finish())
 }
 
+fn set_trips_dropping(
+  planner: TestClient,
+  id: Str,
+  trips: [(Text, Text, Int)],
+  drop: List<Text>,
+) -> Reply {
+  sent = trips.map(((name, arrive, seats)) => SentTrip { name, arrive, seats })
+  planner.put("/plans/{id}/timetable", json.object().put("trips", sent).put("drop", drop).finish())
+}
+
 const early_and_late: List<(Text, Text, Int)> = [("early", "08:00", 1), ("late", "09:00", 2)]
 const one_seat_each: List<(Text, Text, Int)> = [("early", "08:00", 1), ("late", "09:00", 1)]
 
@@ -713,9 +723,9 @@ test "riders take seats, wait in line, and move up as others leave or trips chan
       == `{"seat":{"trip":"early","stop":"d","pickup":"00:00","leave_home":"23:59"}}`
     expect counts(pat, id) == [(2, 0), (1, 0)]
 
-    // A trip that's left out loses its riders and its line for good.
+    // A trip that's dropped loses its riders and its line for good.
     expect book(di, id, "early").json_at("") == di_late + first
-    expect set_trips(pat, id, past_midnight[1..]).status() == 200
+    expect set_trips_dropping(pat, id, past_midnight[1..], ["early"]).status() == 200
     expect booking(bo, id) == "\{}" and booking(cy, id) == "\{}"
     expect booking(di, id) == di_late + "}"
     expect set_trips(pat, id, past_midnight).status() == 200

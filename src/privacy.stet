@@ -15,8 +15,7 @@ import ./home { Home }
 import ./plans
 import ./riders { NamedHome, Reach }
 import ./state { HomeKey, Plan, State }
-import ./timetable { Trips }
-import ./trips
+import ./trips { NewTimetable }
 import ./views
 
 // Puts another home in place of one that a rider has given.
@@ -226,7 +225,7 @@ pub fn home_changes_no_new_timetable(
   swap: Swap,
   tx: Tx,
   id: Str,
-  sent: Trips,
+  sent: NewTimetable,
 ) -> ProofOnly<Bool> fails nothing {
   claim result
 

@@ -147,8 +147,14 @@ pub fn Seating.cancel(edit self, key: HomeKey) {
   @fill_seats(key.0, [vacated])
 }
 
-pub fn Seating.set_timetable(edit self, plan_id: Str, take timetable: Timetable) {
-  claim if (old self).is_valid() { @is_valid() }
+pub fn Seating.set_timetable(
+  edit self,
+  plan_id: Str,
+  take timetable: Timetable,
+  drop: [Text] = [],
+) {
+  claim if (old self).is_valid() { @is_valid() and @keeps_bookings_of(old self, plan_id, drop) }
+  claim if fails { identical(self, old self) }
   claim @keeps_lines_of(old self)
   claim every key: HomeKey {
     if @has_booking(key) { (old self).has_booking(key) }

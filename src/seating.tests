@@ -44,7 +44,14 @@ fn Model.book(edit self, rider: Str, name: Str) -> Text? {
   none
 }
 
-fn Model.set_trips(edit self, trips: [Trip]) -> Text? {
+fn Model.set_trips(edit self, trips: [Trip], drop: [Text]) -> Text? {
+  for current in @trips {
+    is_left_out = trips.all(trip => trip.name != current.name)
+    if is_left_out and current.seated.size > 0 and not drop.has(current.name) {
+      return "seats_taken"
+    }
+  }
+
   next = trips.map(trip => match @trips.first_where(kept => kept.name == trip.name) {
     some(kept) => ModelTrip { ..kept, seats: trip.seats }
     none => ModelTrip { name: trip.name, seats: trip.seats }
@@ -94,8 +101,11 @@ test "seats and lines agree with a plain model" (seed: u64) {
         var trips = trip_names.map(kept => trip_of(kept, 1 + rng.below(3)))
         rng.shuffle(edit trips)
         trips.truncate(2 + rng.below(4))
-        expect refusal_code(() => seating.set_timetable(plan_id, Timetable { trips, leads: [] }))
-          == model.set_trips(trips)
+        drop =
+          trip_names.filter(other => trips.all(kept => kept.name != other) and rng.below(3) > 0)
+        timetable = Timetable { trips, leads: [] }
+        expect refusal_code(() => seating.set_timetable(plan_id, timetable, drop))
+          == model.set_trips(trips, drop)
       }
       8..=12 => {
         seating.cancel((plan_id, rider))

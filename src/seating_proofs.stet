@@ -31,6 +31,20 @@ spec fn Seating.is_ahead(self, rider: HomeKey, wait: Wait) -> Bool {
     or (@waits.row(rider) is some(its) and its.trip == wait.trip and its.ticket <= wait.ticket)
 }
 
+// Nobody has lost a seat or a wait, except on these trips of one plan, or by being given the seat
+// that they waited for.
+spec fn Seating.keeps_bookings_of(self, before: Seating, plan_id: Str, except: [Text]) -> Bool {
+  every key: HomeKey {
+    (before.waits.row(key) is some(wanted) and @seats.row(key) == wanted.trip)
+      or ((if before.seats.row(key) is some(trip) {
+        @seats.row(key) == trip or (key.0 == plan_id and except.has(trip))
+      })
+        and if before.waits.row(key) is some(wait) {
+          @waits.row(key) == wait or (key.0 == plan_id and except.has(wait.trip))
+        })
+  }
+}
+
 // Each rider is as they were, or has been given the seat that they waited for.
 spec fn Seating.has_only_moved_up(self, before: Seating) -> Bool {
   every key: HomeKey {

@@ -13,15 +13,17 @@ pub fn add_routes(edit router: http.Router<Text>) {
   router.read("GET /plans/:id/timetable", show_timetable)
 }
 
-data NewTimetable is Json { trips: Trips }
+// `drop` names the trips that may lose their seats and lines.
+pub data NewTimetable is Json { trips: Trips, drop: List<Text> = [] }
+  where trips.all(trip => not drop.has(trip.name)), "can't have a name in both trips and drop"
 
 fn set_timetable(caller: SignedIn<Text>, request: Request, id: Str, new: NewTimetable) -> Response {
   database.write(request, caller, (state, tx) => {
-    http.json_of(200, save_timetable(edit state, tx, id, new.trips))
+    http.json_of(200, save_timetable(edit state, tx, id, new))
   })
 }
 
-pub fn save_timetable(edit state: State, tx: Tx, id: Str, trips: Trips) -> TimetableView {
+pub fn save_timetable(edit state: State, tx: Tx, id: Str, new: NewTimetable) -> TimetableView {
   plan = access.own_plan(state, tx, id)
   stops = plan.outcome().stops
   if stops.is_empty() {
@@ -29,7 +31,7 @@ pub fn save_timetable(edit state: State, tx: Tx, id: Str, trips: Trips) -> Timet
   }
 
   leads = lead_seconds(plan.map, plan.terms, stops)
-  state.seating.set_timetable(id, Timetable { trips, leads })
+  state.seating.set_timetable(id, Timetable { trips: new.trips, leads }, new.drop)
   timetable_view(state, id)
 }
 

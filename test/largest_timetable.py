@@ -47,7 +47,8 @@ def try_timetable(planner, riders):
 
     def set_seats(seats):
         trips = [{"name": name, "arrive": "08:00", "seats": n} for name, n in zip(NAMES, seats)]
-        quick_call("set the timetable", 200, "PUT", plan + "/timetable", planner, {"trips": trips})
+        body = {"trips": trips, "drop": NAMES[len(seats):]}
+        quick_call("set the timetable", 200, "PUT", plan + "/timetable", planner, body)
 
     def counts(field):
         shown = quick_call("show the timetable", 200, "GET", plan + "/timetable", planner)
