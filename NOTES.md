@@ -28,6 +28,8 @@
 12. A home that's given or changed after closing never changes the route, the totals or anyone else's
     ride, and is as private as any other.
 13. With approved maps set, no plan is made on any other map.
+14. A timetable takes away no seat or wait, unless it names that trip in `drop`. A waiting rider may
+    still be moved to the trip that they asked for.
 
 ## Other rules
 - A street takes as long to walk either way. `one_way` binds only the shuttle, and `stairs` only riders.

@@ -744,10 +744,67 @@ test "a slip in a trip's name is refused, and costs nobody their seat or wait" w
     (shown, bookings) = (pat.get("/plans/{id}/timetable").body, own_views([bo, cy], id))
 
     slip: List<(Text, Text, Int)> = [("Early", "08:00", 1), ("late", "09:00", 1)]
-    refusal = set_trips(pat, id, slip)
-    expect refusal.status() == 409 and refusal.text_at("error") == "seats_taken"
-    expect refusal.text_at("message").contains("early")
+    for refusal in [set_trips(pat, id, slip), set_trips_dropping(pat, id, slip, ["Erly"])] {
+      expect refusal.status() == 409 and refusal.text_at("error") == "seats_taken"
+      expect refusal.text_at("message").contains("early")
+    }
+
     expect pat.get("/plans/{id}/timetable").body == shown and own_views([bo, cy], id) == bookings
+    for _ in 0..2 {
+      expect set_trips_dropping(pat, id, slip, ["early"]).status() == 200
+      expect booking(bo, id) == "\{}" and booking(cy, id) == "\{}"
+    }
+  })
+}
+
+test "a trip can't be both kept and dropped, and an empty one can just be left out" with scenarios {
+  with_server(() => {
+    Commute { id, pat, bo, .. } = closed_commute()
+    expect set_trips(pat, id, one_seat_each).status() == 200
+    seat = book(bo, id, "early").json_at("")
+    for member in [pat, bo] {
+      expect set_trips_dropping(member, id, one_seat_each, ["early"]).status() == 400
+    }
+
+    expect set_trips_dropping(pat, id, [("new", "08:00", 1)], ["early", "new"]).status() == 400
+    expect set_trips(pat, id, one_seat_each[..1]).int_at("trips.size") == 1
+    unknown: List<Text> = ["", "late", "late", "x".repeat(101)]
+    expect set_trips_dropping(pat, id, one_seat_each[..1], unknown).status() == 200
+    expect booking(bo, id) == seat
+  })
+}
+
+test "a refusal names each booked trip that isn't dropped, and the log names none" with scenarios {
+  with_server(() => {
+    Commute { id, pat, ann, bo, cy, di, .. } = closed_commute()
+    (odd, long) = (Text("the \"dawn\"\n\{trips} run"), "é".repeat(50))
+    names: List<Text> = [odd, long, "meant", "shrunk", "empty"]
+    expect set_trips(pat, id, names.map(name => (name, Text("08:00"), 2))).status() == 200
+    expect give_home(pat, id, "b").status() == 204
+    for (rider, trip) in [(ann, 0), (bo, 1), (pat, 2), (cy, 3), (di, 3)] {
+      expect book(rider, id, names[trip]).status() == 200
+    }
+
+    since = checkpoint()
+    expect set_trips_dropping(pat, id, [("shrunk", "08:00", 1)], ["meant"]).text_at("message")
+      == "riders are booked on {odd} and {long}, which must be in either trips or drop"
+
+    wait(10s)
+    expect since.was_logged("/timetable") and since.places_reached("dawn").is_empty()
+  })
+}
+
+test "a booking that races with its trip's being left out is either kept or refused"
+    with scenarios {
+  with_server(() => {
+    Commute { id, pat, ann, .. } = closed_commute()
+    expect set_trips(pat, id, one_seat_each).status() == 200
+    statuses = simulate(only: [], () => tasks.map_index(2, i => {
+      if i == 0 { book(ann, id, "early").status() } else { set_trips(pat, id, []).status() }
+    }))
+
+    expect statuses == [200, 409] or statuses == [400, 200]
+    expect booking(ann, id) == if statuses[0] == 200 { early_from_a } else { "\{}" }
   })
 }
 

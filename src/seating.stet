@@ -160,11 +160,15 @@ pub fn Seating.set_timetable(
     if @has_booking(key) { (old self).has_booking(key) }
   }
 
+  // A trip with no booked riders has no line either.
+  dropped = @trip_names(plan_id).filter(trip => timetable.trip(trip) is none)
+  unmeant = dropped.filter(trip => @booked(plan_id, trip) > 0 and not drop.has(trip))
+  if not unmeant.is_empty() { fail left_out(unmeant) }
+
   if timetable.trips.any(trip => trip.seats < @booked(plan_id, trip.name)) {
     fail error.conflict("a trip would have fewer seats than are booked", code: "seats_taken")
   }
 
-  dropped = @trip_names(plan_id).filter(trip => timetable.trip(trip) is none)
   for done, trip in dropped {
     invariant identical(@timetables, old @timetables),
       @has_emptied(old self, plan_id, dropped[..done])
@@ -185,6 +189,14 @@ pub fn Seating.set_timetable(
 
   prove if (old self).is_valid() { @is_valid_but_for(plan_id, @trip_names(plan_id)) }
   @fill_seats(plan_id, @trip_names(plan_id))
+}
+
+// An error's message is logged, so the trips' names go in a sentence, which trips.stet sends.
+fn left_out(trips: [Text]) -> error.Error {
+  sentence: Literal = `riders are booked on {trips}, which must be in either trips or drop`
+  error.with_sentence(error.conflict(code: "seats_taken"), sentence, [
+    ("trips", trips.join(" and ")),
+  ])
 }
 
 fn Seating.trip_names(self, plan_id: Str) -> List<Text> {

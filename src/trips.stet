@@ -9,7 +9,10 @@ import ./state { database, passes_seats_on, State }
 import ./timetable { ClockTime, lead_seconds, Timetable, Trip, Trips }
 
 pub fn add_routes(edit router: http.Router<Text>) {
-  router.with(passes_seats_on, group => group.write("PUT /plans/:id/timetable", set_timetable))
+  router.with(passes_seats_on, group => {
+    group.with_errors(name_trips, inner => inner.write("PUT /plans/:id/timetable", set_timetable))
+  })
+
   router.read("GET /plans/:id/timetable", show_timetable)
 }
 
@@ -33,6 +36,15 @@ pub fn save_timetable(edit state: State, tx: Tx, id: Str, new: NewTimetable) -> 
   leads = lead_seconds(plan.map, plan.terms, stops)
   state.seating.set_timetable(id, Timetable { trips: new.trips, leads }, new.drop)
   timetable_view(state, id)
+}
+
+data Refusal is Json { error: Text, message: Text }
+
+// Words a refusal that names trips, and leaves any other to the server.
+fn name_trips(_: Request, failure: error.Error) -> Response {
+  some((sentence, [("trips", names)])) = failure.sentence() else fail failure
+  message = sentence.replace(`{trips}`, names)
+  http.json(failure.status, json.encode(Refusal { error: failure.client_code(), message }))
 }
 
 pub data PickupView { stop: Text, pickup: ClockTime }

@@ -88,6 +88,8 @@ def try_timetable(planner, riders):
         assert sum(counts("waiting")) < waiting / 4 and sum(counts("booked")) == len(riders)
 
     assert call(200, "GET", plan, planner) == closed
+    refusal = quick_call("leave out every trip", 409, "PUT", plan + "/timetable", planner, {"trips": []})
+    assert all(name in refusal["message"] for name in NAMES)
     set_seats([500] * 24)
     assert sum(counts("booked")) < len(riders)
     quick_call("delete the plan", 204, "DELETE", plan, planner)
