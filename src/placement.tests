@@ -2,7 +2,8 @@ import random
 import ./home { Home, WalkLimit }
 import ./model
 import ./samples { corner_count, random_homes, random_map, random_terms, town }
-import ./street_map { Street }
+import ./street_map { CornerName, Street }
+import ./terms { Minutes, StopCount }
 
 data Case { map: StreetMap, terms: Terms, riders: List<Rider> }
 
@@ -109,6 +110,46 @@ test "no swap that serves as many riders would make the route quicker" (seed: u6
 test "the outcome doesn't depend on which rider has which home" (seed: u64) {
   case = random_case(seed)
   expect Case { ..case, riders: case.riders.reversed() }.outcome() == case.outcome()
+}
+
+// ## Two stops in place of one
+
+// In each village, west, mid and east are in a line, and only mid has a road to work. Mid serves
+// six riders. West and east serve five each, but beside mid only two would need either.
+fn villages(count: Size, max_stops: StopCount, max_route_minutes: Minutes) -> Case {
+  var corners: List<CornerName> = ["work"], streets = List<Street>(), riders = List<Rider>()
+  for _ in 0..count {
+    (west, mid, east) = (corners.size, corners.size + 1, corners.size + 2)
+    for name in ["west", "mid", "east"] { corners.push("{name} {mid}") }
+    streets.push(Street { from: mid, to: 0, drive_seconds: 120 })
+    for end in [west, east] {
+      streets.push(Street { from: end, to: mid, walk_seconds: 300, drive_seconds: 30 })
+      riders.append(List.filled(3, home_at(end, 300)) + List.filled(2, home_at(end, 100)))
+    }
+  }
+
+  possible_stops = List.filled_by(3 * count, stop => Corner(stop + 1))
+  Case {
+    map: StreetMap { corners, streets, possible_stops, workplace: 0 },
+    terms: Terms { max_stops, max_route_minutes },
+    riders,
+  }
+}
+
+// How many wests, mids and easts the route has, its seconds, and how many it serves.
+fn Case.summary(self) -> (List<Int>, Int, Int) {
+  Outcome { stops, route_seconds, served, .. } = @outcome()
+  kinds = ["west", "mid", "east"].map(
+    kind => Int(stops.count(stop => @map.corners[stop].starts_with(kind)))
+  )
+  (kinds, route_seconds, served)
+}
+
+test "each village gets its west and east in place of its mid, as far as the terms allow" {
+  expect villages(6, max_stops: 12, max_route_minutes: 60).summary() == ([6, 0, 6], 2_010, 60)
+  expect villages(2, max_stops: 12, max_route_minutes: 60).summary() == ([2, 0, 2], 570, 20)
+  expect villages(2, max_stops: 3, max_route_minutes: 60).summary() == ([1, 1, 1], 450, 16)
+  expect villages(2, max_stops: 12, max_route_minutes: 9).summary() == ([1, 1, 1], 450, 16)
 }
 
 // ## No stop for one rider
