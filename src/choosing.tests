@@ -64,6 +64,10 @@ fn problem_with_ties(seed: u64) -> Problem {
   Problem { drives, terms, reach, planner: if rng.below(2) == 0 { none } else { rng.below(9) } }
 }
 
+fn Problem.count_served(self, stops: [Stop]) -> Int {
+  Set.of(stops.flat_map(stop => @reach[stop].list())).size
+}
+
 fn Problem.count_needing(self, stop: Stop, stops: [Stop]) -> Int {
   @reach[stop].list().count(rider => {
     @planner != rider and stops.count(other => @reach[other].has(rider)) == 1
@@ -90,22 +94,26 @@ fn Problem.standing(self, stops: [Stop]) -> (Int, Int, Int)? {
   drives = stops.filter_map(first => @least_drive(first, stops.filter(stop => stop != first)))
   seconds = (try drives.min()) + stops.size * @terms.seconds_per_stop
   if seconds > @terms.max_route_minutes * 60 { return none }
-  (-Set.of(stops.flat_map(stop => @reach[stop].list())).size, stops.size, seconds)
+  (-@count_served(stops), stops.size, seconds)
 }
 
-test "no added, dropped or swapped stop gives a better route, even by a second" (seed: u64) {
-  problem = problem_with_ties(seed)
-  Route { stops, seconds } = choose_route(problem)
+fn expect_no_better_single_change(problem: Problem, route: Route) {
+  Route { stops, seconds } = route
   chosen = problem.standing(stops) else panic("the route isn't allowed")
   expect chosen.2 == seconds
 
   for kept in stops.map(dropped => stops.filter(stop => stop != dropped)) + [stops] {
     if problem.standing(kept) is some(other) { expect chosen <= other }
-    for added in 0..stop_count {
+    for added in 0..problem.reach.size {
       if kept.has(added) { continue }
       if problem.standing(kept + [added]) is some(other) { expect chosen <= other }
     }
   }
+}
+
+test "no added, dropped or swapped stop gives a better route, even by a second" (seed: u64) {
+  problem = problem_with_ties(seed)
+  expect_no_better_single_change(problem, choose_route(problem))
 }
 
 // No single swap leads from one pair to the other, so only comparing the search's runs can tell.
@@ -131,6 +139,67 @@ test "of two separate routes that serve as many, the one with fewer stops is use
   ])
 
   expect route == Route { stops: [4, 3], seconds: 600 }
+}
+
+// ## Two stops in place of one
+
+// A village's stops are along a street. Each shares some riders with the next, and has too few of
+// its own, so a chosen stop tends to shut out those on either side.
+fn problem_with_overlaps(seed: u64) -> Problem {
+  var rng = random.new(seed), reach = List<BitSet>(), places = List<(Int, Int)>()
+  minimum = 2 + rng.below(3)
+  for village in 0..2 + rng.below(3) {
+    (x, y) = (rng.below(60) - 30, rng.below(60) - 30)
+    var first = village * 50, shared_before = 0
+    count = 3 + rng.below(2)
+    for stop in 0..count {
+      shared_after = if stop == count - 1 { 0 } else { minimum + rng.below(2) }
+      own = if stop == 1 { rng.below(2) } else { 1 + rng.below(minimum - 1) }
+      reach.push(
+        BitSet.of(List.filled_by(shared_before + own + shared_after, i => Size(first + i)))
+      )
+      places.push((x + rng.below(20), y + rng.below(20)))
+      first += shared_before + own
+      shared_before = shared_after
+    }
+  }
+
+  drives = Drives {
+    between: places.map(from => places.map(to => some(quickest_on_a_hill(from, to)))),
+    to_workplace: places.map(from => some(quickest_on_a_hill(from, (0, 0)))),
+  }
+
+  terms = Terms {
+    max_stops: 3 + rng.below(4),
+    max_route_minutes: 2 + rng.below(4),
+    seconds_per_stop: rng.below(10),
+    min_riders_per_stop: minimum,
+  }
+
+  Problem { drives, terms, reach, planner: if rng.below(2) == 0 { none } else { rng.below(9) } }
+}
+
+// Driving north takes twice as long, so a drive and its return differ.
+fn quickest_on_a_hill(from: (Int, Int), to: (Int, Int)) -> Int {
+  (to.0 - from.0).abs() + (to.1 - from.1).abs() + max(to.1 - from.1, 0)
+}
+
+test "no two stops in place of one serve more riders, and no single change is better" (seed: u64) {
+  problem = problem_with_overlaps(seed)
+  route = choose_route(problem)
+  expect_no_better_single_change(problem, route)
+
+  served = problem.count_served(route.stops)
+  others =
+    List.filled_by(problem.reach.size, stop => Stop(stop)).filter(stop => not route.stops.has(stop))
+  for dropped in route.stops {
+    for i, first in others {
+      for second in others[..i] {
+        changed = route.stops.filter(stop => stop != dropped) + [first, second]
+        if problem.count_served(changed) > served { expect problem.standing(changed) is none }
+      }
+    }
+  }
 }
 
 // ## Places that are far apart
