@@ -65,19 +65,36 @@ fn least_times(n: Size, leg: fn(Size, Size) -> Int) -> List<Int> {
   legs = List.filled_by((n + 1) * n, i => leg(i % n, i / n))
   var least = List.filled((n + 1) << n, too_long)
   least[n] = 0
-  for set in 0..1 << n {
-    for first in 0..=n {
-      rest = least[set * (n + 1) + first]
-      if rest >= too_long { continue }
-      for earlier in 0..n {
-        if (set & (1 << earlier)) != 0 { continue }
-        at = (set | (1 << earlier)) * (n + 1) + earlier
-        least[at] = min(least[at], legs[first * n + earlier] + rest)
+  for set in 1..1 << n {
+    for first in firsts_of(set, n) {
+      rest = set - (1 << first)
+      var time = too_long
+      for next in firsts_of(rest, n) {
+        time = min(time, legs[next * n + first] + least[rest * (n + 1) + next])
       }
+
+      least[set * (n + 1) + first] = time
     }
   }
 
   least
+}
+
+// The places from which a drive through a set can start. A search spends most of its time in loops
+// over these, so they go straight from one bit to the next.
+type Firsts { bits: u64 }
+
+fn firsts_of(set: Int, n: Size) -> Firsts {
+  Firsts { bits: u64(if set == 0 { 1 << n } else { set }) }
+}
+
+Firsts is Iterator {
+  fn next(edit self) -> Size? {
+    if @bits == 0 { return none }
+    place = @bits.trailing_zeros()
+    @bits &= @bits - 1
+    place
+  }
 }
 
 fn times_to_work(drives: Drives, stops: [Stop]) -> List<Int> {
@@ -110,7 +127,7 @@ fn quickest_order(drives: Drives, stops: [Stop]) -> List<Stop>? {
 }
 
 // ## One more stop
-// Ordering twelve stops takes half a million steps, and a search has thousands of swaps to time.
+// Ordering twelve stops takes over 100,000 steps, and a search has thousands of swaps to time.
 // This does that work once for the stops that they share, and then each takes about 150.
 
 // `around[before * (n + 1) + after]` is the least drive through all n `stops`, without the leg from
@@ -126,10 +143,9 @@ pub fn Gaps.of(drives: Drives, terms: Terms, stops: [Stop]) -> Gaps {
   var around = List.filled((n + 1) * (n + 1), too_long)
   for earlier in 0..1 << n {
     later = (1 << n) - 1 - earlier
-    for before in 0..=n {
+    for before in firsts_of(earlier, n) {
       so_far = from_start[earlier * (n + 1) + before]
-      if so_far >= too_long { continue }
-      for after in 0..=n {
+      for after in firsts_of(later, n) {
         at = before * (n + 1) + after
         around[at] = min(around[at], so_far + to_work[later * (n + 1) + after])
       }
