@@ -40,8 +40,8 @@
 - A route is one trip from its first stop to the workplace, by the streets' driving times, with a
   wait at each stop.
 - Of the routes that keep the terms and rule 4, more riders served come first, then fewer stops, and
-  then the quicker route. No single added, dropped or swapped stop gives a better one of them, but
-  changing several at once may. Shorter walks don't count.
+  then the quicker route. No single added, dropped or swapped stop gives a better one of them, and
+  no two stops in place of one serve more riders, but a larger change may. Shorter walks don't count.
 - If no stop can be used, the plan still closes, with no stops and nobody served.
 - A rider is sent to their nearest chosen stop. Seats play no part in placing stops, so a served
   rider may find every trip full.

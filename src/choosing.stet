@@ -25,7 +25,8 @@ spec fn Problem.has_enough_riders(self, stops: [Stop]) -> Bool {
 const tries = 5
 
 // Returns a route whose every stop is needed by the minimum of riders. No single added, dropped or
-// swapped stop gives a better such route. It has no stops if none can be used.
+// swapped stop gives a better such route, and no two stops in place of one serve more riders. It
+// has no stops if none can be used.
 pub fn choose_route(problem: Problem) -> Route {
   claim is_allowed(problem.drives, problem.terms, result)
   claim problem.has_enough_riders(result.stops)
@@ -49,6 +50,9 @@ pub fn choose_route(problem: Problem) -> Route {
     found = problem.climb(usable, start)
     if found.rank() < best.rank() { best = found }
   }
+
+  // There are far more splits than single moves, so they're tried only on the best of the runs.
+  while problem.split(usable, best) is some(better) { best = problem.climb(usable, better) }
 
   quickest_route(problem.drives, problem.terms, best.stops) else panic("the choice was timed")
 }
@@ -126,6 +130,36 @@ fn Problem.moves(self, usable: [Stop], chosen: [Stop]) -> List<Choice> {
   }
 
   moves
+}
+
+// Of the ways to put two stops in place of one, that which serves the most, if it beats `current`.
+fn Problem.split(self, usable: [Stop], current: Choice) -> Choice? {
+  proved require @has_enough_riders(usable), @has_enough_riders(current.stops)
+  claim if result is some(choice) { @has_enough_riders(choice.stops) }
+
+  if current.stops.size >= @terms.max_stops { return none }
+  others = usable.filter(stop => not current.stops.has(stop))
+  var best = copy current
+  for dropped in current.stops {
+    kept = current.stops.filter(stop => stop != dropped)
+    served_by_kept = @riders_of(kept).count()
+
+    // Drives are the quickest, so two stops can be added only if each can be alone.
+    singles = @additions(kept, others).sorted_by(single => -single.served)
+    for i, first in singles {
+      // Timing is slow, and a second stop gains no more than it would alone.
+      partners = singles[i + 1..]
+        .filter(second => first.served + second.served - served_by_kept > best.served)
+        .map(second => second.stops[kept.size])
+
+      if partners.is_empty() { break }
+      for pair in @additions(first.stops, partners) {
+        if pair.served > best.served { best = pair }
+      }
+    }
+  }
+
+  if best.served > current.served { best } else { none }
 }
 
 // Every way to add one of `others` within the terms, so that each stop is still needed enough.

@@ -187,6 +187,9 @@ def try_plans(planner, riders):
     for _ in range(3):
         try_spokes(planner, riders, rng.randint(20, 200), rng.randint(22, 28))
 
+    # Any stop fits in place of another, and any two would serve more, but a twelfth never fits.
+    try_spokes(planner, riders, 500, 21)
+
 
 if __name__ == "__main__":
     with_members(try_plans)
