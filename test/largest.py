@@ -152,12 +152,12 @@ def try_spelling(planner, letter, indent):
     call(204, "DELETE", plan, planner)
 
 
-def with_members(work):
+def with_members(work, rider_count=RIDERS):
     """Starts the server, and passes `work` the tokens of a planner and the riders."""
     server = subprocess.Popen([os.environ["PROGRAM"]], stdout=subprocess.PIPE)
     try:
         assert server.stdout.readline(), "the server didn't start"
-        planner, *riders = timed("sign up", lambda: in_parallel(sign_up, range(RIDERS + 1)))
+        planner, *riders = timed("sign up", lambda: in_parallel(sign_up, range(rider_count + 1)))
         work(planner, riders)
     finally:
         server.kill()
