@@ -1,10 +1,7 @@
 # Notes
 
 ## Open questions about the spec
-- What should happen when a rider who has booked gives a home that no stop serves? The ticket doesn't
-  say, and rule 9 doesn't let them keep the booking. For now the home is taken, with the usual 204,
-  and they lose their seat and wait. Refusing it until they cancel would protect them from a slip,
-  but the ticket allows a late home only the checks of an open plan.
+None.
 
 ## Rules that must always hold
 1. Nobody else is shown my home corner, my limits or my walk. The planner sees only the route, the
@@ -52,12 +49,13 @@
   toward a stop's minimum.
 - Any member who has a plan's id may give a home, except while the plan is `closing`.
 - A rider who changes their home and is still served keeps their seat and their place in line. One
-  who is no longer served loses both in the same change, just as if they had canceled, and doesn't
-  get them back by changing it again.
+  who is no longer served gets the usual 204, loses both in the same change, just as if they had
+  canceled, and doesn't get them back by changing it again.
 - A closed plan's quota of riders counts the homes that it has now, and not its `riders`.
 - A plan that closed before there was a rule 4 keeps its route, totals and rides.
 - A timetable or a booking whose body has the wrong shape gets 400 before any other refusal, as a home
-  does. Any text that names no trip, even an empty one, gets `unknown_trip`.
+  does, and so does a name in both `drop` and `trips`, even a new one. Booking any text that names no
+  trip, even an empty one, gets `unknown_trip`.
 - `seats_taken` goes by the seats that are held before the change, even if the change itself would
   move some of those riders to another trip.
 - Two riders who each wait for the other's full trip both go on waiting.

@@ -1213,6 +1213,7 @@ test "a booking's repeat gets the first reply, whatever has become of the home o
     expect ann.delete("/plans/{id}/home").status() == 204
     expect_first_reply(ann, id)
     expect_refused_afresh(ann, id, 404, "not_found")
+    expect refusal_of(book(with_key(ann, "first"), id, "late")) == (409, "key_reused")
     expect counts(pat, id) == [(0, 0), (0, 0)]
 
     expect give_home(ann, id, "a", 399).status() == 204
