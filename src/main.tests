@@ -1,43 +1,26 @@
 // These tests run the real server on a simulated network, disk and clock.
-import json { Json }
+import json
 import tasks
 import server/access_test { Customer }
 import server/request_search
 import server/scenarios {
-  Call, Reply, StoredRow, TestClient, anonymous, as_user, becomes_true, checkpoint, day, kill,
-  power_loss, set_disk_fault, start, stored_rows, wait, write_file, run_command,
-  count_files_containing,
+  Call, Reply, StoredRow, TestClient, anonymous, as_user, becomes_true, checkpoint,
+  count_files_containing, day, kill, power_loss, run_command, set_disk_fault, start, stored_rows,
+  wait, write_file,
 }
 import server/two_worlds
 import ./samples { town_json }
 import ./street_map { CornerName, NamedMap, NamedStreet }
 import ./terms { Terms }
-
-fn with_server(scenario: fn()) { scenarios.run(main, scenario) }
-
-fn sign_up(name: Str) -> TestClient {
-  as_user(name).with_login(anonymous().post("/join", "name={name}&password={name}+password", :form))
+import ./scenes/commute {
+  Commute, closed_commute, early_and_late, early_from_a, early_from_e, one_seat_each, open_commute,
+  plan_with_riders, ride_from_e,
 }
-
-fn log_in(name: Str) -> TestClient {
-  as_user(name)
-    .with_login(anonymous().post("/login", "name={name}&password={name}+password", :form))
-}
-
-const town =
-  `{"name":"Shuttle","terms":{"max_stops":2,"max_route_minutes":10},"map":` + town_json + "}"
-
-fn create_plan(planner: TestClient) -> Text { planner.post("/plans", town).text_at("id") }
-
-fn give_home(
-  rider: TestClient,
-  plan: Str,
-  corner: Str,
-  max_walk_seconds: Int = 300,
-  avoid_stairs: Bool = false,
-) -> Reply {
-  home = json.object().put("corner", corner).put("max_walk_seconds", max_walk_seconds)
-  rider.put("/plans/{plan}/home", home.put("avoid_stairs", avoid_stairs).finish())
+import ./scenes/sample_plans { line_plan, town }
+import ./scenes/steps {
+  SentTrip, book, booking, close, closed_plan, counts, create_plan, first_code, give_home, join,
+  log_in, own_views, refusal_of, ride, route_and_totals, second_code, set_trips, set_trips_dropping,
+  sign_up, third_code, with_key, with_server, with_two_codes,
 }
 
 // ## Plans
@@ -146,26 +129,6 @@ test "nobody else can tell where Ann lives" with scenarios {
 }
 
 // ## Closing
-
-// Three riders can reach oak, and three can reach elm. Only one can reach pier.
-fn plan_with_riders(planner: TestClient) -> Text {
-  id = create_plan(planner)
-  for i, corner in ["hill", "ramp", "oak", "mews", "mews", "elm", "quay"] {
-    expect give_home(sign_up("rider{i}"), id, corner).status() == 204
-  }
-
-  id
-}
-
-fn closed_plan(client: TestClient, id: Str) -> Reply {
-  expect becomes_true(5m, () => client.get("/plans/{id}").text_at("status") == "closed")
-  client.get("/plans/{id}")
-}
-
-fn close(planner: TestClient, id: Str) -> Reply {
-  expect planner.post("/plans/{id}/close", "").status() == 202
-  closed_plan(planner, id)
-}
 
 test "closing shows the planner a route and totals, and nothing else" with scenarios {
   with_server(() => {
@@ -384,10 +347,6 @@ fn plan_on(
   id
 }
 
-fn route_and_totals(closed: Reply) -> (Text, Int, Int) {
-  (closed.json_at("route"), closed.int_at("served"), closed.int_at("riders"))
-}
-
 test "riders who can walk to another stop don't make up a stop's minimum" with scenarios {
   with_server(() => {
     pat = sign_up("pat")
@@ -533,65 +492,6 @@ test "after closing, nobody else can tell which stop or walk is Ann's" with scen
 
 // ## Timetables
 
-// Corners a, b, c, d and the workplace are in a line, and a footpath joins e to d.
-const line_plan = `{"name":"Shuttle","terms":{"max_stops":2,"max_route_minutes":60,`
-  + `"seconds_per_stop":30,"min_riders_per_stop":2},`
-  + `"map":{"workplace":"work","possible_stops":["a","b","c","d"],"streets":[`
-  + `{"from":"a","to":"b","walk_seconds":400,"drive_seconds":100},`
-  + `{"from":"b","to":"c","walk_seconds":400,"drive_seconds":100},`
-  + `{"from":"c","to":"d","walk_seconds":400,"drive_seconds":100},`
-  + `{"from":"d","to":"work","walk_seconds":400,"drive_seconds":100},`
-  + `{"from":"e","to":"d","walk_seconds":30}]}}`
-
-data Commute {
-  id: Text,
-  pat: TestClient,
-  ann: TestClient,
-  bo: TestClient,
-  cy: TestClient,
-  di: TestClient,
-  ed: TestClient,
-}
-
-fn open_commute() -> Commute {
-  (pat, ann, bo) = (sign_up("pat"), sign_up("ann"), sign_up("bo"))
-  (cy, di, ed) = (sign_up("cy"), sign_up("di"), sign_up("ed"))
-  id = pat.post("/plans", line_plan).text_at("id")
-  homes = [(ann, "a", 400), (bo, "b", 0), (cy, "e", 30), (di, "d", 0), (ed, "work", 0)]
-  for (rider, corner, limit) in homes { expect give_home(rider, id, corner, limit).status() == 204 }
-  Commute { id, pat, ann, bo, cy, di, ed }
-}
-
-// Everyone but Ed is served.
-fn closed_commute() -> Commute {
-  commute = open_commute()
-  expect route_and_totals(close(commute.pat, commute.id))
-    == (`{"stops":["b","d"],"seconds":360}`, 4, 5)
-  commute
-}
-
-data SentTrip is Json { name: Text, arrive: Text, seats: Int }
-
-fn set_trips(planner: TestClient, id: Str, trips: [(Text, Text, Int)]) -> Reply {
-  sent = trips.map(((name, arrive, seats)) => SentTrip { name, arrive, seats })
-  planner.put("/plans/{id}/timetable", json.object().put("trips", sent).finish())
-}
-
-fn set_trips_dropping(
-  planner: TestClient,
-  id: Str,
-  trips: [(Text, Text, Int)],
-  drop: List<Text>,
-) -> Reply {
-  sent = trips.map(((name, arrive, seats)) => SentTrip { name, arrive, seats })
-  planner.put("/plans/{id}/timetable", json.object().put("trips", sent).put("drop", drop).finish())
-}
-
-const early_and_late: List<(Text, Text, Int)> = [("early", "08:00", 1), ("late", "09:00", 2)]
-const one_seat_each: List<(Text, Text, Int)> = [("early", "08:00", 1), ("late", "09:00", 1)]
-
-fn refusal_of(reply: Reply) -> (Int, Text) { (reply.status(), reply.text_at("error")) }
-
 test "the planner sets a timetable, and any member with the id sees its pickups" with scenarios {
   with_server(() => {
     Commute { id, pat, ann, .. } = closed_commute()
@@ -653,20 +553,6 @@ test "a timetable needs a closed plan that has stops" with scenarios {
 }
 
 // ## Bookings
-
-fn book(rider: TestClient, id: Str, trip: Str) -> Reply {
-  rider.put("/plans/{id}/booking", json.object().put("trip", trip).finish())
-}
-
-fn booking(rider: TestClient, id: Str) -> Text { rider.get("/plans/{id}/booking").json_at("") }
-
-// Each trip's `booked` and `waiting`.
-fn counts(member: TestClient, id: Str) -> List<(Int, Int)> {
-  shown = member.get("/plans/{id}/timetable")
-  List.filled_by(shown.int_at("trips.size"), i => {
-    (shown.int_at("trips.{i}.booked"), shown.int_at("trips.{i}.waiting"))
-  })
-}
 
 test "riders take seats, wait in line, and move up as others leave or trips change" with scenarios {
   with_server(() => {
@@ -948,15 +834,6 @@ test "deleting a plan, or its planner's account, deletes its timetable and booki
 
 // ## Homes after closing
 
-fn ride(rider: TestClient, id: Str) -> Text { rider.get("/plans/{id}/ride").json_at("") }
-
-// What each rider is shown of their own home, ride and booking.
-fn own_views(riders: [TestClient], id: Str) -> List<Text> {
-  riders.flat_map(rider => {
-    [rider.get("/plans/{id}/home").json_at(""), ride(rider, id), booking(rider, id)]
-  })
-}
-
 // Sends the second request while a slow disk holds up the first one's change. So the second reads
 // the state from before that change, and makes its own straight after it.
 fn overlap(first: concurrent fn() -> Reply, second: concurrent fn() -> Reply) -> (Reply, Reply) {
@@ -969,9 +846,6 @@ fn overlap(first: concurrent fn() -> Reply, second: concurrent fn() -> Reply) ->
   set_disk_fault(:ok)
   replies
 }
-
-const ride_from_e = `{"served":true,"stop":"d","walk":{"seconds":30,"corners":["e","d"]}}`
-const early_from_e = `{"seat":{"trip":"early","stop":"d","pickup":"07:57","leave_home":"07:56"}}`
 
 test "a home that's given after closing counts at once, and leaves the plan as it was"
     with scenarios {
@@ -1186,12 +1060,6 @@ test "nobody else can tell a move out of reach from a canceled booking" with sce
 
 // ## Repeats
 
-const early_from_a = `{"seat":{"trip":"early","stop":"b","pickup":"07:54","leave_home":"07:47"}}`
-
-fn with_key(client: TestClient, key: Str) -> TestClient {
-  client.with_header("idempotency-key", key)
-}
-
 fn expect_first_reply(ann: TestClient, id: Str) {
   reply = book(with_key(ann, "first"), id, "early")
   expect reply.status() == 200 and reply.json_at("") == early_from_a
@@ -1368,25 +1236,6 @@ test "an old session needs the password to delete the account" with scenarios {
 }
 
 // ## Join codes
-
-const first_code = "first-code-0123456789"
-const second_code = "second-code-0123456789"
-const third_code = "third-code-0123456789"
-
-fn with_two_codes(scenario: fn()) {
-  codes = "{first_code}\n{second_code}\n"
-  scenarios.run(
-    main,
-    settings: ["JOIN_CODES=codes.txt"],
-    files: [("codes.txt", codes.bytes)],
-    scenario,
-  )
-}
-
-fn join(name: Str, code: Str) -> Reply {
-  body = json.object().put("name", name).put("password", "{name} password").put("code", code)
-  anonymous().post("/join", body.finish())
-}
 
 fn is_bad_code(reply: Reply) -> Bool {
   reply.status() == 403 and reply.text_at("error") == "bad_code"
