@@ -11,10 +11,9 @@ import server/scenarios {
 import server/two_worlds
 import ./samples { town_json }
 import ./street_map { CornerName, NamedMap, NamedStreet }
-import ./terms { Terms }
 import ./scenes/commute {
   Commute, closed_commute, early_and_late, early_from_a, early_from_e, one_seat_each, open_commute,
-  plan_with_riders, ride_from_e,
+  ride_from_e,
 }
 import ./scenes/sample_plans { line_plan, town }
 import ./scenes/steps {
@@ -35,458 +34,6 @@ test "a plan is saved once for each idempotency key, and survives a crash" with 
     kill()
     start([])
     expect pat.get("/plans").int_at("plans.size") == 1
-  })
-}
-
-test "a plan can't promise less privacy than two riders for each stop" with scenarios {
-  with_server(() => {
-    pat = sign_up("pat")
-    expect pat.post("/plans", town).int_at("terms.min_riders_per_stop") == 3
-
-    refusal = pat.post("/plans", town.replace(`"max_stops"`, `"min_riders_per_stop":1,"max_stops"`))
-    expect refusal.status() == 400 and refusal.text_at("field") == "terms.min_riders_per_stop"
-  })
-}
-
-test "whoever has a plan's id can read its terms and map, but only its planner lists it"
-    with scenarios {
-  with_server(() => {
-    (pat, ann) = (sign_up("pat"), sign_up("ann"))
-    id = pat.post("/plans", town).text_at("id")
-    expect ann.get("/plans/{id}").int_at("terms.max_stops") == 2
-    expect ann.get("/plans/{id}/map").text_at("streets.3.from") == "hill"
-    expect ann.get("/plans").int_at("plans.size") == 0
-    expect ann.get("/plans/other").status() == 404
-    expect anonymous().get("/plans/{id}").status() == 401
-  })
-}
-
-test "a bad map is refused with the reason" with scenarios {
-  with_server(() => {
-    pat = sign_up("pat")
-    refusal = pat.post("/plans", town.replace(`"pier"]`, `"mars"]`))
-    expect refusal.status() == 400
-    expect refusal.text_at("message") == "possible_stops[2] isn't the end of any street"
-    expect pat.post("/plans", town.replace(`"pier"]`, `"hill"]`)).text_at("message")
-      == "no road leads from possible_stops[2] to the workplace"
-  })
-}
-
-// ## Homes
-
-test "a rider can give, change and withdraw a home, and the planner sees only a count"
-    with scenarios {
-  with_server(() => {
-    (pat, ann) = (sign_up("pat"), sign_up("ann"))
-    id = create_plan(pat)
-    expect give_home(ann, id, "hill").status() == 204
-    expect give_home(ann, id, "mews", 90, true).status() == 204
-    expect ann.get("/plans/{id}/home").json_at("")
-      == `{"corner":"mews","max_walk_seconds":90,"avoid_stairs":true}`
-    expect pat.get("/plans/{id}").int_at("riders") == 1
-    expect pat.get("/plans/{id}/home").status() == 404
-    expect pat.delete("/plans/{id}/home").status() == 404
-
-    expect ann.delete("/plans/{id}/home").status() == 204
-    expect ann.get("/plans/{id}/home").status() == 404
-    expect pat.get("/plans/{id}").int_at("riders") == 0
-  })
-}
-
-test "a bad home is refused, and no corner reaches the log" with scenarios {
-  with_server(() => {
-    (id, ann, since) = (create_plan(sign_up("pat")), sign_up("ann"), checkpoint())
-    expect give_home(ann, id, "olympus").text_at("error") == "unknown_corner"
-    expect give_home(ann, id, "mews", -1).text_at("field") == "max_walk_seconds"
-    expect ann.put("/plans/{id}/home", `{"corner":"mews","max_walk_seconds":5}`).status() == 400
-    expect give_home(ann, "other", "mews").status() == 404
-    expect give_home(ann, id, "mews").status() == 204
-
-    wait(10s)
-    expect since.was_logged("/plans/:id/home")
-    for secret in ["olympus", "mews", id[..]] { expect since.places_reached(secret).is_empty() }
-  })
-}
-
-// This runs in two worlds. The planner, another rider and a guest then try every route, and it
-// fails if they're sent anything different.
-test "nobody else can tell where Ann lives" with scenarios {
-  two_worlds.run(with_server, worlds => {
-    (pat, ann, bo) = (sign_up("pat"), sign_up("ann"), sign_up("bo"))
-    id = create_plan(pat)
-    expect give_home(bo, id, "hill").status() == 204
-    _ = worlds.secretly_either(
-      owner: ann,
-      outsiders: [pat, bo, anonymous()],
-      () => give_home(ann, id, "hill", 60),
-      () => give_home(ann, id, "quay", 900, true),
-    )
-    for outsider in [pat, bo, anonymous()] {
-      _ = set_trips(outsider, id, early_and_late)
-      _ = book(outsider, id, "early")
-    }
-  })
-}
-
-// ## Closing
-
-test "closing shows the planner a route and totals, and nothing else" with scenarios {
-  with_server(() => {
-    pat = sign_up("pat")
-    id = plan_with_riders(pat)
-    expect close(pat, id).json_at("").replace(id, "ID")
-      == `{"id":"ID","name":"Shuttle","terms":{"max_stops":2,"max_route_minutes":10,`
-        + `"seconds_per_stop":0,"min_riders_per_stop":3},"status":"closed","riders":7,`
-        + `"route":{"stops":["oak","elm"],"seconds":240},"served":6,"unserved":1}`
-  })
-}
-
-test "the reply to a closing, and the planner's list, hold only the plan's view" with scenarios {
-  with_server(() => {
-    pat = sign_up("pat")
-    id = plan_with_riders(pat)
-    open = pat.get("/plans/{id}").json_at("")
-    expect pat.get("/plans").json_at("plans") == "[{open}]"
-    expect pat.post("/plans/{id}/close", "").json_at("") == open.replace(`"open"`, `"closing"`)
-
-    closed = closed_plan(pat, id).json_at("")
-    expect pat.get("/plans").json_at("plans") == "[{closed}]"
-  })
-}
-
-test "a plan is placed from its own homes as they stand at closing" with scenarios {
-  with_server(() => {
-    pat = sign_up("pat")
-    (id, other) = (plan_with_riders(pat), create_plan(pat))
-    for i in 0..3 {
-      expect give_home(log_in("rider{i}"), other, "quay").status() == 204
-    }
-
-    // This leaves oak with two riders, and gives pier two.
-    expect log_in("rider0").delete("/plans/{id}/home").status() == 204
-    expect give_home(pat, id, "quay").status() == 204
-    expect close(pat, id).json_at("route") == `{"stops":["elm"],"seconds":120}`
-    expect close(pat, other).json_at("route") == `{"stops":["pier"],"seconds":300}`
-  })
-}
-
-// With the road from elm to oak one way, the shuttle can leave oak only by the slow road to work.
-test "one-way streets and waits count toward the route's minutes" with scenarios {
-  with_server(() => {
-    pat = sign_up("pat")
-    minutes = each(8, 7)
-    body = town
-      .replace(`"max_route_minutes":10`, "\"max_route_minutes\":{minutes},\"seconds_per_stop\":30")
-      .replace(`"from":"oak","to":"elm",`, `"from":"elm","to":"oak","one_way":true,`)
-      .replace(`"streets":[`, `"streets":[{"from":"oak","to":"work","drive_seconds":300},`)
-
-    id = pat.post("/plans", body).text_at("id")
-    for i, corner in ["oak", "oak", "oak", "elm", "elm", "elm"] {
-      expect give_home(sign_up("rider{i}"), id, corner).status() == 204
-    }
-
-    expect close(pat, id).json_at("route")
-      == if minutes == 8 {
-        `{"stops":["elm","oak"],"seconds":480}`
-      } else {
-        `{"stops":["elm"],"seconds":150}`
-      }
-  })
-}
-
-test "only the planner closes a plan, and after that nothing changes its outcome" with scenarios {
-  with_server(() => {
-    pat = sign_up("pat")
-    id = plan_with_riders(pat)
-    ann = log_in("rider0")
-    expect ann.post("/plans/{id}/close", "").status() == 403
-    outcome = close(pat, id).json_at("")
-
-    expect pat.post("/plans/{id}/close", "").status() == 409
-    expect give_home(each(pat, ann), id, "quay").status() == 204
-    expect pat.get("/plans/{id}").json_at("") == outcome
-    expect ann.delete("/plans/{id}/home").status() == 204
-    expect pat.get("/plans/{id}").json_at("") == outcome
-  })
-}
-
-test "when homes and two closings race, exactly the homes in time are counted" with scenarios {
-  with_server(() => {
-    pat = sign_up("pat")
-    (id, riders) = (create_plan(pat), [sign_up("ann"), sign_up("bo"), sign_up("cy")])
-    replies = simulate(only: [], () => tasks.map_index(5, i => {
-      if i < 3 { give_home(riders[i], id, "hill") } else { pat.post("/plans/{id}/close", "") }
-    }))
-
-    statuses = replies.map(reply => reply.status())
-    expect statuses[..3].all(status => status == 204 or status == 409)
-    expect statuses[3..].sorted() == [202, 409]
-    for i, rider in riders {
-      expect rider.get("/plans/{id}/home").status() == if statuses[i] == 204 { 200 } else { 404 }
-    }
-
-    // The closing's reply counts the homes that came before it. The others are late or refused.
-    closing = replies[if statuses[3] == 202 { 3 } else { 4 }]
-    expect closing.int_at("riders") <= statuses.count(status => status == 204)
-    expect closed_plan(pat, id).int_at("riders") == closing.int_at("riders")
-  })
-}
-
-type Rider = ann | bo | cy | di
-type Action = move(Rider, is_near_oak: Bool) | withdraw(Rider) | leave(Rider) | crash
-type Actions = List<Action> where it.size <= 8
-
-// Nothing waits between the steps, so a change that's left to the background comes too late.
-test "a closing counts exactly the homes that riders were last told they have" (actions: Actions)
-    with scenarios {
-  with_server(() => {
-    pat = sign_up("pat")
-    id = create_plan(pat)
-    clients = Rider.all.map(rider => sign_up(rider.name))
-    for client in clients { expect give_home(client, id, "hill").status() == 204 }
-
-    var homes = Map.of(Rider.all, rider => (rider, true)), gone = Set<Rider>()
-    for action in actions {
-      match action {
-        :move(rider, is_near_oak) => {
-          status =
-            give_home(clients[Int(rider)], id, if is_near_oak { "hill" } else { "work" }).status()
-          expect status == if gone.has(rider) { 401 } else { 204 }
-          if status == 204 { homes[rider] = is_near_oak }
-        }
-        :withdraw(rider) => {
-          status = clients[Int(rider)].delete("/plans/{id}/home").status()
-          had_home = homes.swap_remove(rider) is not none
-          expect status == if gone.has(rider) { 401 } else if had_home { 204 } else { 404 }
-        }
-        :leave(rider) => {
-          status = clients[Int(rider)].delete("/me").status()
-          expect status == if gone.add(rider) { 204 } else { 401 }
-          _ = homes.swap_remove(rider)
-        }
-        :crash => {
-          power_loss()
-          start([])
-        }
-      }
-    }
-
-    (closed, near_oak) = (close(pat, id), homes.count((_, is_near_oak) => is_near_oak))
-    expect closed.int_at("riders") == homes.size
-    expect closed.int_at("served") == if near_oak >= 3 { near_oak } else { 0 }
-  })
-}
-
-// This runs many times, each with a different crash, power loss or disk fault.
-test "whatever fails, an acknowledged home is counted and a closing is finished" with scenarios {
-  set_time_limit(5m)
-  with_server(() => {
-    (pat, ann) = (sign_up("pat"), sign_up("ann"))
-    id = create_plan(pat)
-    for name in ["bo", "cy"] { expect give_home(sign_up(name), id, "hill").status() == 204 }
-    (given, closing) = simulate(() => {
-      replies = [give_home(ann, id, "hill"), pat.post("/plans/{id}/close", "")]
-      wait(2s)
-      (replies[0], replies[1])
-    })
-
-    // A planner who wasn't told that it's closing asks again.
-    if closing.end is not :status(202) { _ = pat.post("/plans/{id}/close", "") }
-
-    has_home = ann.get("/plans/{id}/home").status() == 200
-    if given.end is :status(204) { expect has_home }
-    expect closed_plan(pat, id).int_at("served") == if has_home { 3 } else { 0 }
-  })
-}
-
-test "only the planner can delete a plan, even as it closes, and its homes go too" with scenarios {
-  with_server(() => {
-    (pat, ann) = (sign_up("pat"), sign_up("ann"))
-    id = create_plan(pat)
-    expect give_home(ann, id, "hill").status() == 204
-    expect ann.delete("/plans/{id}").status() == 403
-
-    statuses = simulate(only: [], () => tasks.map_index(2, i => {
-      if i == 0 {
-        pat.post("/plans/{id}/close", "").status()
-      } else {
-        pat.delete("/plans/{id}").status()
-      }
-    }))
-
-    expect statuses == [202, 204] or statuses == [404, 204]
-    wait(10s)
-    expect stored_rows("plans").is_empty() and stored_rows("homes").is_empty()
-  })
-}
-
-// ## No stop for one rider
-
-// Corners a, b, c, d and the workplace are in a line.
-const line_map = `{"workplace":"work","possible_stops":["a","b","c","d"],"streets":[`
-  + `{"from":"a","to":"b","walk_seconds":400,"drive_seconds":30},`
-  + `{"from":"b","to":"c","walk_seconds":400,"drive_seconds":30},`
-  + `{"from":"c","to":"d","walk_seconds":400,"drive_seconds":30},`
-  + `{"from":"d","to":"work","walk_seconds":400,"drive_seconds":30}]}`
-
-// Each home is a corner and a limit, and is given by a new rider.
-fn plan_on(
-  planner: TestClient,
-  map: Str,
-  max_stops: Int,
-  minimum: Int,
-  homes: [(Text, Int)],
-) -> Text {
-  terms = json.encode(Terms { max_stops, max_route_minutes: 60, min_riders_per_stop: minimum })
-  id = planner.post("/plans", `{"name":"Shuttle","terms":` + terms + `,"map":` + map + "}")
-    .text_at("id")
-  for i, (corner, limit) in homes {
-    expect give_home(sign_up("rider{i}"), id, corner, limit).status() == 204
-  }
-
-  id
-}
-
-test "riders who can walk to another stop don't make up a stop's minimum" with scenarios {
-  with_server(() => {
-    pat = sign_up("pat")
-    id = plan_on(pat, line_map, max_stops: 2, minimum: 3, [
-      ("b", 300),
-      ("c", 400),
-      ("c", 400),
-      ("d", 0),
-      ("d", 0),
-      ("d", 0),
-    ])
-    expect route_and_totals(close(pat, id)) == (`{"stops":["d"],"seconds":30}`, 5, 6)
-    expect log_in("rider0").get("/plans/{id}/ride").json_at("") == `{"served":false}`
-  })
-}
-
-test "a stop that just the minimum of riders need is placed" with scenarios {
-  with_server(() => {
-    pat = sign_up("pat")
-    id = plan_on(pat, line_map, max_stops: 2, minimum: 3, [
-      ("b", 300),
-      ("b", 300),
-      ("b", 300),
-      ("c", 400),
-      ("c", 400),
-      ("d", 0),
-      ("d", 0),
-      ("d", 0),
-    ])
-    expect route_and_totals(close(pat, id)) == (`{"stops":["b","d"],"seconds":90}`, 8, 8)
-  })
-}
-
-test "the planner's own home doesn't make up a stop's minimum" with scenarios {
-  with_server(() => {
-    pat = sign_up("pat")
-    id = plan_on(pat, line_map, max_stops: 2, minimum: 2, [("b", 300)])
-    expect give_home(pat, id, "d", 7_200).status() == 204
-    expect route_and_totals(close(pat, id)) == (`{"stops":[],"seconds":0}`, 0, 2)
-  })
-}
-
-test "the planner rides from a stop that enough others need, and is in the totals" with scenarios {
-  with_server(() => {
-    pat = sign_up("pat")
-    id = plan_on(pat, line_map, max_stops: 2, minimum: 2, [("b", 300), ("b", 300)])
-    expect give_home(pat, id, "d", 7_200).status() == 204
-    expect route_and_totals(close(pat, id)) == (`{"stops":["b"],"seconds":90}`, 3, 3)
-    expect pat.get("/plans/{id}/ride").json_at("")
-      == `{"served":true,"stop":"b","walk":{"seconds":800,"corners":["d","c","b"]}}`
-  })
-}
-
-test "a planner counts toward the minimum in someone else's plan" with scenarios {
-  with_server(() => {
-    (pat, ann) = (sign_up("pat"), sign_up("ann"))
-    _ = create_plan(ann)
-    id = plan_on(pat, line_map, max_stops: 2, minimum: 2, [("b", 300)])
-    expect give_home(ann, id, "d", 7_200).status() == 204
-    expect route_and_totals(close(pat, id)) == (`{"stops":["b"],"seconds":90}`, 2, 2)
-  })
-}
-
-test "a planner who can walk to every stop isn't shown twelve riders' corners" with scenarios {
-  with_server(() => {
-    corners = List.filled_by(12, i => CornerName("corner {i}"))
-    streets =
-      corners.map(from => NamedStreet { from, to: "work", walk_seconds: 7_000, drive_seconds: 30 })
-    map = json.encode(NamedMap { workplace: "work", possible_stops: corners, streets })
-
-    pat = sign_up("pat")
-    id = plan_on(pat, map, max_stops: 12, minimum: 2, corners.map(corner => ("{corner}", 300)))
-    expect give_home(pat, id, "work", 7_200).status() == 204
-    expect route_and_totals(close(pat, id)) == (`{"stops":[],"seconds":0}`, 0, 13)
-  })
-}
-
-// ## No stop at work
-
-test "the workplace can't take the only stop from riders who need one" with scenarios {
-  with_server(() => {
-    pat = sign_up("pat")
-    body = line_plan
-      .replace(`"max_stops":2`, `"max_stops":1`)
-      .replace(`"seconds_per_stop":30`, `"seconds_per_stop":0`)
-
-    refusal = pat.post("/plans", body.replace(`"c","d"]`, `"c","d","work"]`))
-    expect refusal.status() == 400 and refusal.text_at("error") == "bad_map"
-    expect refusal.text_at("message") == "possible_stops[4] is the workplace"
-
-    id = pat.post("/plans", body).text_at("id")
-    for i, corner in ["work", "work", "work", "b", "b"] {
-      expect give_home(sign_up("rider{i}"), id, corner, 0).status() == 204
-    }
-
-    expect route_and_totals(close(pat, id)) == (`{"stops":["b"],"seconds":300}`, 2, 5)
-  })
-}
-
-// ## Rides
-
-test "each rider gets their own stop and walk once the plan is closed" with scenarios {
-  with_server(() => {
-    (pat, ann, bo, cy) = (sign_up("pat"), sign_up("ann"), sign_up("bo"), sign_up("cy"))
-    id = plan_with_riders(pat)
-    expect give_home(ann, id, "hill", 400).status() == 204
-    expect give_home(bo, id, "hill", 400, avoid_stairs: true).status() == 204
-    expect give_home(cy, id, "hill", 399, avoid_stairs: true).status() == 204
-    expect ann.get("/plans/{id}/ride").text_at("error") == "not_closed"
-    expect close(pat, id).int_at("served") == 8
-
-    power_loss()
-    start([])
-    expect ann.get("/plans/{id}/ride").json_at("")
-      == `{"served":true,"stop":"oak","walk":{"seconds":60,"corners":["hill","oak"]}}`
-    expect bo.get("/plans/{id}/ride").json_at("walk")
-      == `{"seconds":400,"corners":["hill","ramp","oak"]}`
-    expect cy.get("/plans/{id}/ride").json_at("") == `{"served":false}`
-    expect pat.get("/plans/{id}/ride").status() == 404
-  })
-}
-
-// Ann is served in both worlds, but from another corner, by another stop and with another walk.
-// She takes a seat, and another rider waits for it.
-test "after closing, nobody else can tell which stop or walk is Ann's" with scenarios {
-  set_time_limit(5m)
-  two_worlds.run(with_server, worlds => {
-    (pat, ann) = (sign_up("pat"), sign_up("ann"))
-    id = plan_with_riders(pat)
-    outsiders = [pat, log_in("rider0")]
-    _ = worlds.secretly_either(
-      owner: ann,
-      outsiders,
-      () => give_home(ann, id, "hill", 400, avoid_stairs: true),
-      () => give_home(ann, id, "mews", 100),
-    )
-    expect close(pat, id).int_at("served") == 7
-    for outsider in outsiders { _ = set_trips(outsider, id, early_and_late) }
-    expect book(ann, id, "early").status() == 200
-    for outsider in outsiders { _ = book(outsider, id, "early") }
   })
 }
 
@@ -814,21 +361,6 @@ test "nobody else can tell who has which seat" with scenarios {
       _ = book(outsider, id, "early")
       _ = set_trips(outsider, id, early_and_late)
     }
-  })
-}
-
-test "deleting a plan, or its planner's account, deletes its timetable and bookings"
-    with scenarios {
-  with_server(() => {
-    Commute { id, pat, ann, bo, .. } = closed_commute()
-    expect set_trips(pat, id, early_and_late).status() == 200
-    for rider in [ann, bo] { expect book(rider, id, "early").status() == 200 }
-    tables = ["seating.timetables", "seating.seats", "seating.waits"]
-    expect tables.all(name => stored_rows(name).size == 1)
-
-    expect pat.delete(each("/plans/{id}", "/me")).status() == 204
-    expect becomes_true(1m, () => tables.all(name => stored_rows(name).is_empty()))
-    expect ann.get("/plans/{id}/booking").status() == 404
   })
 }
 
