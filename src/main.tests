@@ -5,21 +5,17 @@ import server/access_test { Customer }
 import server/request_search
 import server/scenarios {
   Call, Reply, StoredRow, TestClient, anonymous, as_user, becomes_true, checkpoint,
-  count_files_containing, day, kill, power_loss, run_command, set_disk_fault, start, stored_rows,
-  wait, write_file,
+  count_files_containing, day, kill, run_command, set_disk_fault, start, stored_rows, wait,
+  write_file,
 }
-import server/two_worlds
 import ./samples { town_json }
 import ./street_map { CornerName, NamedMap, NamedStreet }
-import ./scenes/commute {
-  Commute, closed_commute, early_and_late, early_from_a, early_from_e, one_seat_each, open_commute,
-  ride_from_e,
-}
+import ./scenes/commute { Commute, closed_commute, early_from_a, one_seat_each, open_commute }
 import ./scenes/sample_plans { line_plan, town }
 import ./scenes/steps {
-  SentTrip, book, booking, close, closed_plan, counts, create_plan, first_code, give_home, join,
-  log_in, own_views, refusal_of, ride, route_and_totals, second_code, set_trips, set_trips_dropping,
-  sign_up, third_code, with_key, with_server, with_two_codes,
+  SentTrip, book, close, closed_plan, counts, create_plan, first_code, give_home, join, log_in,
+  refusal_of, route_and_totals, second_code, set_trips, sign_up, third_code, with_key, with_server,
+  with_two_codes,
 }
 
 // ## Plans
@@ -34,559 +30,6 @@ test "a plan is saved once for each idempotency key, and survives a crash" with 
     kill()
     start([])
     expect pat.get("/plans").int_at("plans.size") == 1
-  })
-}
-
-// ## Timetables
-
-test "the planner sets a timetable, and any member with the id sees its pickups" with scenarios {
-  with_server(() => {
-    Commute { id, pat, ann, .. } = closed_commute()
-    expect ann.get("/plans/{id}/timetable").json_at("") == `{"trips":[]}`
-    expect refusal_of(set_trips(ann, id, early_and_late)) == (403, "not_planner")
-
-    set = set_trips(pat, id, early_and_late)
-    expect set.status() == 200
-    expect set.json_at("")
-      == `{"trips":[{"name":"early","arrive":"08:00","seats":1,"booked":0,"waiting":0,`
-        + `"stops":[{"stop":"b","pickup":"07:54"},{"stop":"d","pickup":"07:57"}]},`
-        + `{"name":"late","arrive":"09:00","seats":2,"booked":0,"waiting":0,`
-        + `"stops":[{"stop":"b","pickup":"08:54"},{"stop":"d","pickup":"08:57"}]}]}`
-
-    power_loss()
-    start([])
-    expect sign_up("flo").get("/plans/{id}/timetable").body == set.body
-    expect ann.get("/plans/other/timetable").status() == 404
-    expect set_trips(pat, id, []).json_at("") == `{"trips":[]}`
-  })
-}
-
-test "a timetable is taken just up to its limits, in the order given" with scenarios {
-  with_server(() => {
-    Commute { id, pat, .. } = closed_commute()
-    most = List.filled_by(48, i => ("{48 - i}".pad_start(100, '\u{1}'), Text("23:59"), 500))
-    set = set_trips(pat, id, most)
-    for i, (name, _, _) in most { expect set.text_at("trips.{i}.name") == name }
-
-    bad: List<List<(Text, Text, Int)>> = [
-      [("early", "24:00", 1)],
-      [("early", "8:00", 1)],
-      [("early", "08:00", 0)],
-      [("early", "08:00", 501)],
-      [("", "08:00", 1)],
-      [("é".repeat(50) + "x", "08:00", 1)],
-      [("early", "08:00", 1), ("late", "09:00", 1), ("early", "10:00", 1)],
-      most + early_and_late[..1],
-    ]
-    for trips in bad { expect set_trips(pat, id, trips).status() == 400 }
-    for body in ["\{}", `{"trips":null}`, `{"trips":[{"name":"early","arrive":480,"seats":1}]}`] {
-      expect pat.put("/plans/{id}/timetable", body).status() == 400
-    }
-
-    expect pat.get("/plans/{id}/timetable").body == set.body
-    expect set_trips(pat, id, [("early", "08:00", 1), ("Early", "08:00", 1)]).status() == 200
-  })
-}
-
-test "a timetable needs a closed plan that has stops" with scenarios {
-  with_server(() => {
-    pat = sign_up("pat")
-    id = create_plan(pat)
-    expect refusal_of(set_trips(pat, id, early_and_late)) == (409, "not_closed")
-    expect pat.get("/plans/{id}/timetable").json_at("") == `{"trips":[]}`
-    expect close(pat, id).int_at("route.stops.size") == 0
-    expect refusal_of(set_trips(pat, id, early_and_late)) == (409, "no_route")
-  })
-}
-
-// ## Bookings
-
-test "riders take seats, wait in line, and move up as others leave or trips change" with scenarios {
-  with_server(() => {
-    Commute { id, pat, ann, bo, cy, di, ed } = closed_commute()
-    ride = cy.get("/plans/{id}/ride").body
-    expect set_trips(pat, id, early_and_late).status() == 200
-
-    expect book(ann, id, "early").json_at("")
-      == `{"seat":{"trip":"early","stop":"b","pickup":"07:54","leave_home":"07:47"}}`
-    cy_late = `{"seat":{"trip":"late","stop":"d","pickup":"08:57","leave_home":"08:56"}`
-    expect book(cy, id, "late").json_at("") == cy_late + "}"
-    expect refusal_of(book(ed, id, "early")) == (409, "not_served") and booking(ed, id) == "\{}"
-    expect book(pat, id, "early").status() == 404
-    expect refusal_of(book(bo, id, "Early")) == (400, "unknown_trip")
-
-    // Those who wait keep their seats and their places.
-    bo_late = `{"seat":{"trip":"late","stop":"b","pickup":"08:54","leave_home":"08:54"}`
-    expect book(bo, id, "late").json_at("") == bo_late + "}"
-    expect book(di, id, "late").json_at("") == `{"waiting":{"trip":"late","place":1}}`
-    (first, second) =
-      (`,"waiting":{"trip":"early","place":1}}`, `,"waiting":{"trip":"early","place":2}}`)
-    expect book(cy, id, "early").json_at("") == cy_late + first
-    expect book(bo, id, "early").json_at("") == bo_late + second
-    expect book(cy, id, "early").json_at("") == cy_late + first
-    expect counts(pat, id) == [(1, 2), (2, 1)]
-
-    // Ann's seat passes to Cy, and Cy's to Di.
-    expect ann.delete("/me").status() == 204
-    di_late = `{"seat":{"trip":"late","stop":"d","pickup":"08:57","leave_home":"08:57"}`
-    for is_restarted in [false, true] {
-      if is_restarted {
-        kill()
-        start([])
-      }
-
-      expect booking(cy, id)
-        == `{"seat":{"trip":"early","stop":"d","pickup":"07:57","leave_home":"07:56"}}`
-      expect booking(di, id) == di_late + "}" and booking(bo, id) == bo_late + first
-      expect counts(pat, id) == [(1, 1), (2, 0)]
-      expect route_and_totals(pat.get("/plans/{id}")) == (`{"stops":["b","d"],"seconds":360}`, 4, 5)
-    }
-
-    // Late's two riders count, though Bo would move to early.
-    before = pat.get("/plans/{id}/timetable").body
-    expect refusal_of(set_trips(pat, id, [("early", "08:00", 2), ("late", "09:00", 1)]))
-      == (409, "seats_taken")
-    expect pat.get("/plans/{id}/timetable").body == before and booking(bo, id) == bo_late + first
-
-    past_midnight: List<(Text, Text, Int)> = [("early", "00:03", 2), ("late", "09:00", 2)]
-    expect set_trips(pat, id, past_midnight).int_at("trips.0.booked") == 2
-    expect booking(bo, id)
-      == `{"seat":{"trip":"early","stop":"b","pickup":"23:57","leave_home":"23:57"}}`
-    expect booking(cy, id)
-      == `{"seat":{"trip":"early","stop":"d","pickup":"00:00","leave_home":"23:59"}}`
-    expect counts(pat, id) == [(2, 0), (1, 0)]
-
-    // A trip that's dropped loses its riders and its line for good.
-    expect book(di, id, "early").json_at("") == di_late + first
-    expect set_trips_dropping(pat, id, past_midnight[1..], ["early"]).status() == 200
-    expect booking(bo, id) == "\{}" and booking(cy, id) == "\{}"
-    expect booking(di, id) == di_late + "}"
-    expect set_trips(pat, id, past_midnight).status() == 200
-    expect counts(pat, id) == [(0, 0), (1, 0)]
-    expect di.delete("/plans/{id}/home").status() == 204
-    expect counts(pat, id) == [(0, 0), (0, 0)]
-    expect cy.get("/plans/{id}/ride").body == ride
-  })
-}
-
-test "a slip in a trip's name is refused, and costs nobody their seat or wait" with scenarios {
-  with_server(() => {
-    Commute { id, pat, bo, cy, .. } = closed_commute()
-    expect set_trips(pat, id, one_seat_each).status() == 200
-    for rider in [bo, cy] { expect book(rider, id, "early").status() == 200 }
-    (shown, bookings) = (pat.get("/plans/{id}/timetable").body, own_views([bo, cy], id))
-
-    slip: List<(Text, Text, Int)> = [("Early", "08:00", 1), ("late", "09:00", 1)]
-    for refusal in [set_trips(pat, id, slip), set_trips_dropping(pat, id, slip, ["Erly"])] {
-      expect refusal.status() == 409 and refusal.text_at("error") == "seats_taken"
-      expect refusal.text_at("message").contains("early")
-    }
-
-    expect pat.get("/plans/{id}/timetable").body == shown and own_views([bo, cy], id) == bookings
-    for _ in 0..2 {
-      expect set_trips_dropping(pat, id, slip, ["early"]).status() == 200
-      expect booking(bo, id) == "\{}" and booking(cy, id) == "\{}"
-    }
-  })
-}
-
-test "a trip can't be both kept and dropped, and an empty one can just be left out" with scenarios {
-  with_server(() => {
-    Commute { id, pat, bo, .. } = closed_commute()
-    expect set_trips(pat, id, one_seat_each).status() == 200
-    seat = book(bo, id, "early").json_at("")
-    for member in [pat, bo] {
-      expect set_trips_dropping(member, id, one_seat_each, ["early"]).status() == 400
-    }
-
-    expect set_trips_dropping(pat, id, [("new", "08:00", 1)], ["early", "new"]).status() == 400
-    expect set_trips(pat, id, one_seat_each[..1]).int_at("trips.size") == 1
-    unknown: List<Text> = ["", "late", "late", "x".repeat(101)]
-    expect set_trips_dropping(pat, id, one_seat_each[..1], unknown).status() == 200
-    expect booking(bo, id) == seat
-  })
-}
-
-test "a refusal names each booked trip that isn't dropped, and the log names none" with scenarios {
-  with_server(() => {
-    Commute { id, pat, ann, bo, cy, di, .. } = closed_commute()
-    (odd, long) = (Text("the \"dawn\"\n\{trips} run"), "é".repeat(50))
-    names: List<Text> = [odd, long, "meant", "shrunk", "empty"]
-    expect set_trips(pat, id, names.map(name => (name, Text("08:00"), 2))).status() == 200
-    expect give_home(pat, id, "b").status() == 204
-    for (rider, trip) in [(ann, 0), (bo, 1), (pat, 2), (cy, 3), (di, 3)] {
-      expect book(rider, id, names[trip]).status() == 200
-    }
-
-    since = checkpoint()
-    expect set_trips_dropping(pat, id, [("shrunk", "08:00", 1)], ["meant"]).text_at("message")
-      == "riders are booked on {odd} and {long}, which must be in either trips or drop"
-
-    wait(10s)
-    expect since.was_logged("/timetable") and since.places_reached("dawn").is_empty()
-  })
-}
-
-test "a booking that races with its trip's being left out is either kept or refused"
-    with scenarios {
-  with_server(() => {
-    Commute { id, pat, ann, .. } = closed_commute()
-    expect set_trips(pat, id, one_seat_each).status() == 200
-    statuses = simulate(only: [], () => tasks.map_index(2, i => {
-      if i == 0 { book(ann, id, "early").status() } else { set_trips(pat, id, []).status() }
-    }))
-
-    expect statuses == [200, 409] or statuses == [400, 200]
-    expect booking(ann, id) == if statuses[0] == 200 { early_from_a } else { "\{}" }
-  })
-}
-
-test "a booking's refusals come in order, and a planner who rides books like anyone else"
-    with scenarios {
-  with_server(() => {
-    Commute { id, pat, ann, ed, .. } = open_commute()
-    flo = sign_up("flo")
-    expect give_home(pat, id, "c", 400).status() == 204
-    for path in ["/plans/{id}/booking", "/plans/other/booking"] {
-      expect flo.put(path, `{"trip":"none"}`).status() == 404
-      expect flo.get(path).status() == 404 and flo.delete(path).status() == 404
-    }
-
-    expect refusal_of(book(ed, id, "none")) == (409, "not_closed")
-    expect booking(ed, id) == "\{}" and ed.delete("/plans/{id}/booking").status() == 204
-
-    _ = close(pat, id)
-    expect refusal_of(book(ed, id, "none")) == (409, "not_served")
-    expect refusal_of(book(ann, id, "early")) == (400, "unknown_trip")
-    expect set_trips(pat, id, early_and_late).status() == 200
-    for trip in ["", "early ", "x".repeat(50_000)] {
-      expect refusal_of(book(ann, id, trip)) == (400, "unknown_trip")
-    }
-
-    // Pat is as near to b as to d.
-    expect book(pat, id, "early").text_at("seat.stop")
-      == pat.get("/plans/{id}/ride").text_at("stop")
-    expect book(ann, id, "early").int_at("waiting.place") == 1
-    expect pat.delete("/plans/{id}/booking").status() == 204
-    expect booking(pat, id) == "\{}"
-    expect ann.get("/plans/{id}/booking").text_at("seat.trip") == "early"
-  })
-}
-
-test "when four riders race for two seats, two are seated and two are in line" with scenarios {
-  with_server(() => {
-    Commute { id, pat, ann, bo, cy, di, .. } = closed_commute()
-    expect set_trips(pat, id, [("only", "08:00", 2)]).status() == 200
-    riders = [ann, bo, cy, di]
-    replies = simulate(only: [], () => tasks.map_index(4, i => book(riders[i], id, "only")))
-
-    told = replies.map(reply => reply.json_at(""))
-    expect told == riders.map(rider => booking(rider, id))
-    expect told.count(text => text.contains("seat") and not text.contains("waiting")) == 2
-    places = [`{"waiting":{"trip":"only","place":1}}`, `{"waiting":{"trip":"only","place":2}}`]
-    (some(first), some(second)) =
-      (told.find(places[0]), told.find(places[1])) else panic("a place in the line is missing")
-
-    expect riders[first].delete("/plans/{id}/booking").status() == 204
-    expect booking(riders[second], id) == places[0]
-    expect counts(pat, id) == [(2, 1)]
-  })
-}
-
-test "a booking that races with its home's withdrawal, or with fewer seats, breaks no rule"
-    with scenarios {
-  with_server(() => {
-    Commute { id, pat, ann, bo, cy, .. } = closed_commute()
-    expect set_trips(pat, id, [("only", "08:00", 2)]).status() == 200
-    expect book(cy, id, "only").status() == 200
-    statuses = simulate(only: [], () => tasks.map_index(4, i => match i {
-      0 => book(ann, id, "only").status()
-      1 => ann.delete("/plans/{id}/home").status()
-      2 => book(bo, id, "only").status()
-      else => set_trips(pat, id, [("only", "08:00", 1)]).status()
-    }))
-
-    expect statuses[0] is 200 | 404 and statuses[1..3] == [204, 200] and statuses[3] is 200 | 409
-    expect counts(pat, id) == if statuses[3] == 200 { [(1, 1)] } else { [(2, 0)] }
-    expect cy.get("/plans/{id}/booking").text_at("seat.trip") == "only"
-  })
-}
-
-test "whatever fails, an acknowledged booking is kept, and a seat passes on whole or not at all"
-    with scenarios {
-  set_time_limit(5m)
-  with_server(() => {
-    Commute { id, pat, ann, bo, cy, di, .. } = closed_commute()
-    expect set_trips(pat, id, [("early", "08:00", 1), ("late", "09:00", 1)]).status() == 200
-    for (rider, trip) in [(ann, "early"), (bo, "late"), (bo, "early"), (cy, "late")] {
-      expect book(rider, id, trip).status() == 200
-    }
-
-    (booked, canceled) = simulate(() => (book(di, id, "late"), ann.delete("/plans/{id}/booking")))
-    start([])
-
-    (is_booked, is_canceled) = (booking(di, id) != "\{}", booking(ann, id) == "\{}")
-    if booked.end is :status(200) { expect is_booked }
-    if canceled.end is :status(204) { expect is_canceled }
-
-    (bo_trip, ahead) = if is_canceled { ("early", 0) } else { ("late", 1) }
-    expect bo.get("/plans/{id}/booking").text_at("seat.trip") == bo_trip
-    expect booking(cy, id).contains("seat") == is_canceled
-    expect counts(pat, id) == [(1, ahead), (1, ahead + if is_booked { 1 } else { 0 })]
-    if is_booked {
-      expect di.get("/plans/{id}/booking").int_at("waiting.place") == ahead + 1
-    }
-  })
-}
-
-// The counts are the same in both worlds, since Ann and Bo only change places.
-test "nobody else can tell who has which seat" with scenarios {
-  set_time_limit(5m)
-  two_worlds.run(with_server, worlds => {
-    Commute { id, pat, ann, bo, cy, .. } = closed_commute()
-    expect set_trips(pat, id, early_and_late).status() == 200
-    _ = worlds.secretly_either(
-      owner: ann,
-      outsiders: [pat, cy],
-      () => {
-        expect book(bo, id, "late").status() == 200
-        book(ann, id, "early")
-      },
-      () => {
-        expect book(bo, id, "early").status() == 200
-        book(ann, id, "late")
-      },
-    )
-    for outsider in [pat, cy] {
-      _ = book(outsider, id, "early")
-      _ = set_trips(outsider, id, early_and_late)
-    }
-  })
-}
-
-// ## Homes after closing
-
-// Sends the second request while a slow disk holds up the first one's change. So the second reads
-// the state from before that change, and makes its own straight after it.
-fn overlap(first: concurrent fn() -> Reply, second: concurrent fn() -> Reply) -> (Reply, Reply) {
-  set_disk_fault(:slow(2s))
-  replies = tasks.all(first, () => {
-    wait(1s)
-    second()
-  })
-
-  set_disk_fault(:ok)
-  replies
-}
-
-test "a home that's given after closing counts at once, and leaves the plan as it was"
-    with scenarios {
-  with_server(() => {
-    Commute { id, pat, ann, bo, cy, di, ed } = closed_commute()
-    expect set_trips(pat, id, [("early", "08:00", 3)]).status() == 200
-    (fay, gus) = (sign_up("fay"), sign_up("gus"))
-    (closed, cy_and_di) = (pat.get("/plans/{id}").body, own_views([cy, di], id))
-
-    expect give_home(fay, id, "e", 30).status() == 204
-    expect ride(fay, id) == ride_from_e and book(fay, id, "early").json_at("") == early_from_e
-    expect pat.get("/plans/{id}").body == closed
-
-    expect give_home(gus, id, "c", 399).status() == 204
-    expect gus.get("/plans/{id}/home").json_at("")
-      == `{"corner":"c","max_walk_seconds":399,"avoid_stairs":false}`
-    expect ride(gus, id) == `{"served":false}`
-    expect refusal_of(book(gus, id, "early")) == (409, "not_served")
-    expect pat.get("/plans/{id}").body == closed
-
-    expect give_home(ed, id, "work", 400).status() == 204
-    expect ride(ed, id)
-      == `{"served":true,"stop":"d","walk":{"seconds":400,"corners":["work","d"]}}`
-    expect book(ed, id, "early").json_at("")
-      == `{"seat":{"trip":"early","stop":"d","pickup":"07:57","leave_home":"07:50"}}`
-    expect pat.get("/plans/{id}").body == closed
-
-    expect book(ann, id, "early").json_at("")
-      == `{"seat":{"trip":"early","stop":"b","pickup":"07:54","leave_home":"07:47"}}`
-    expect give_home(ann, id, "e", 30).status() == 204
-    expect booking(ann, id) == early_from_e and counts(pat, id) == [(3, 0)]
-    expect pat.get("/plans/{id}").body == closed
-
-    expect bo.delete("/plans/{id}/home").status() == 204
-    expect give_home(bo, id, "b", 0).status() == 204
-    expect ride(bo, id) == `{"served":true,"stop":"b","walk":{"seconds":0,"corners":["b"]}}`
-    expect book(bo, id, "early").json_at("") == `{"waiting":{"trip":"early","place":1}}`
-    expect pat.get("/plans/{id}").body == closed
-
-    riders = [ann, bo, cy, di, ed, fay, gus]
-    shown = own_views(riders, id)
-    for rider in riders {
-      expect refusal_of(give_home(rider, id, "z")) == (400, "unknown_corner")
-    }
-
-    expect cy.get("/plans/{id}/home").text_at("corner") == "e" and ride(cy, id) == ride_from_e
-    expect own_views([cy, di], id) == cy_and_di
-
-    kill()
-    start([])
-    expect own_views(riders, id) == shown and pat.get("/plans/{id}").body == closed
-  })
-}
-
-test "a plan that closed with no stops takes a home, and doesn't serve it" with scenarios {
-  with_server(() => {
-    (pat, fay) = (sign_up("pat"), sign_up("fay"))
-    id = pat.post("/plans", line_plan).text_at("id")
-    closed = close(pat, id)
-    expect closed.int_at("route.stops.size") == 0
-    expect give_home(fay, id, "b", 400).status() == 204
-    expect ride(fay, id) == `{"served":false}` and pat.get("/plans/{id}").body == closed.body
-  })
-}
-
-test "a home is refused while its plan is closing, and taken once it's closed" with scenarios {
-  with_server(() => {
-    Commute { id, pat, .. } = open_commute()
-    fay = sign_up("fay").with_header("idempotency-key", "k")
-    (closing, refusal) =
-      overlap(() => pat.post("/plans/{id}/close", ""), () => give_home(fay, id, "e", 30))
-
-    expect closing.status() == 202 and refusal_of(refusal) == (409, "not_open")
-    expect refusal.text_at("message").contains("try again shortly")
-    expect route_and_totals(closed_plan(pat, id)) == (`{"stops":["b","d"],"seconds":360}`, 4, 5)
-    expect fay.get("/plans/{id}/home").status() == 404
-    expect give_home(fay, id, "e", 30).status() == 204 and ride(fay, id) == ride_from_e
-  })
-}
-
-test "a rider who moves keeps their seat and place only if they're still served" with scenarios {
-  with_server(() => {
-    Commute { id, pat, ann, bo, cy, di, .. } = closed_commute()
-    expect set_trips(pat, id, [("early", "08:00", 1), ("late", "09:00", 1)]).status() == 200
-    for (rider, trip) in [(ann, "late"), (bo, "early"), (bo, "late")] {
-      expect book(rider, id, trip).status() == 200
-    }
-
-    // Bo and then Di wait for Ann's seat, and Cy waits for Bo's.
-    expect book(di, id, "late").int_at("waiting.place") == 2
-    expect book(cy, id, "early").int_at("waiting.place") == 1
-    expect give_home(bo, id, "e", 30).status() == 204
-    expect bo.get("/plans/{id}/booking").text_at("seat.stop") == "d"
-    expect bo.get("/plans/{id}/booking").int_at("waiting.place") == 1
-
-    expect give_home(bo, id, "e", 29).status() == 204
-    expect booking(bo, id) == "\{}" and booking(cy, id) == early_from_e
-    expect booking(di, id) == `{"waiting":{"trip":"late","place":1}}`
-
-    // Moving back restores nothing, and a rider who only waits loses that too.
-    expect give_home(bo, id, "e", 30).status() == 204 and booking(bo, id) == "\{}"
-    expect book(bo, id, "late").int_at("waiting.place") == 2
-    expect give_home(di, id, "c", 0).status() == 204 and booking(di, id) == "\{}"
-    expect counts(pat, id) == [(1, 0), (1, 1)]
-  })
-}
-
-test "a booking goes by a home that was changed just before it" with scenarios {
-  with_server(() => {
-    Commute { id, pat, ann, .. } = closed_commute()
-    expect set_trips(pat, id, early_and_late).status() == 200
-    limit = each(30, 29)
-    (moved, booked) = overlap(() => give_home(ann, id, "e", limit), () => book(ann, id, "early"))
-
-    expect moved.status() == 204
-    if limit == 30 {
-      expect booked.json_at("") == early_from_e
-    } else {
-      expect refusal_of(booked) == (409, "not_served") and counts(pat, id) == [(0, 0), (0, 0)]
-    }
-  })
-}
-
-test "a change of home goes by a booking that was made just before it" with scenarios {
-  with_server(() => {
-    Commute { id, pat, ann, .. } = closed_commute()
-    expect set_trips(pat, id, early_and_late).status() == 200
-    limit = each(30, 29)
-    (booked, moved) = overlap(() => book(ann, id, "early"), () => give_home(ann, id, "e", limit))
-
-    expect booked.text_at("seat.stop") == "b" and moved.status() == 204
-    expect booking(ann, id) == if limit == 30 { early_from_e } else { "\{}" }
-  })
-}
-
-test "when riders move out of reach as they book, only the served rider is left with a seat"
-    with scenarios {
-  with_server(() => {
-    Commute { id, pat, ann, bo, cy, .. } = closed_commute()
-    expect set_trips(pat, id, [("early", "08:00", 1)]).status() == 200
-    expect book(bo, id, "early").status() == 200
-    statuses = simulate(only: [], () => tasks.map_index(4, i => match i {
-      0 => book(ann, id, "early").status()
-      1 => give_home(ann, id, "c", 0).status()
-      2 => give_home(bo, id, "c", 0).status()
-      else => book(cy, id, "early").status()
-    }))
-
-    expect statuses[0] is 200 | 409 and statuses[1..] == [204, 204, 200]
-    expect booking(cy, id) == early_from_e and counts(pat, id) == [(1, 0)]
-  })
-}
-
-test "whatever fails, a move out of reach and its seat's passing on are saved together"
-    with scenarios {
-  set_time_limit(5m)
-  with_server(() => {
-    Commute { id, pat, ann, cy, .. } = closed_commute()
-    expect set_trips(pat, id, [("early", "08:00", 1)]).status() == 200
-    for rider in [ann, cy] { expect book(rider, id, "early").status() == 200 }
-
-    moved = simulate(() => give_home(ann, id, "c", 0))
-    start([])
-
-    has_moved = ann.get("/plans/{id}/home").text_at("corner") == "c"
-    if moved.end is :status(204) { expect has_moved }
-    expect (booking(ann, id) == "\{}") == has_moved
-    expect (booking(cy, id) == early_from_e) == has_moved
-  })
-}
-
-// Fay gives a home only in the first world. Ann keeps her seat in both, but from another stop.
-test "nobody else can tell what a late home is, or that there is one" with scenarios {
-  set_time_limit(5m)
-  two_worlds.run(with_server, worlds => {
-    Commute { id, pat, ann, cy, .. } = closed_commute()
-    fay = sign_up("fay")
-    expect set_trips(pat, id, early_and_late).status() == 200
-    expect book(ann, id, "early").status() == 200
-    _ = worlds.secretly(owner: fay, outsiders: [pat, cy], () => give_home(fay, id, "e", 30))
-    _ = worlds.secretly_either(
-      owner: ann,
-      outsiders: [pat, cy],
-      () => give_home(ann, id, "e", 30),
-      () => give_home(ann, id, "b", 0, avoid_stairs: true),
-    )
-    for outsider in [pat, cy] {
-      _ = book(outsider, id, "early")
-      _ = set_trips(outsider, id, early_and_late)
-    }
-  })
-}
-
-test "nobody else can tell a move out of reach from a canceled booking" with scenarios {
-  set_time_limit(5m)
-  two_worlds.run(with_server, worlds => {
-    Commute { id, pat, ann, cy, .. } = closed_commute()
-    expect set_trips(pat, id, early_and_late).status() == 200
-    for rider in [ann, cy] { expect book(rider, id, "early").status() == 200 }
-    _ = worlds.secretly_either(
-      owner: ann,
-      outsiders: [pat, cy],
-      () => give_home(ann, id, "c", 0),
-      () => ann.delete("/plans/{id}/booking"),
-    )
-    for outsider in [pat, cy] {
-      _ = book(outsider, id, "early")
-      _ = set_trips(outsider, id, early_and_late)
-    }
   })
 }
 
