@@ -41,8 +41,7 @@ test "a planner can't make up a map that has a stop for each pair of corners" wi
     approve([map_in(line_plan)])
     pat = as_user("pat").with_login(join("pat", first_code))
     made_up = json.encode(NamedMap { workplace: "work", possible_stops, streets })
-    refusal = post_plan(pat, made_up)
-    expect refusal.status() == 403 and refusal.text_at("error") == "map_not_approved"
+    expect refusal_of(post_plan(pat, made_up)) == (403, "map_not_approved")
   })
 }
 

@@ -2,10 +2,10 @@
 import tasks
 import server/scenarios { kill, start }
 import server/two_worlds
-import ./commute { Commute, closed_commute, early_and_late, open_commute }
+import ./commute { Commute, closed_commute, early_and_late, one_seat_each, open_commute }
 import ./steps {
-  book, booking, close, counts, give_home, refusal_of, ride, route_and_totals, set_trips,
-  set_trips_dropping, sign_up, with_server,
+  book, booking, close, counts, give_home, refusal_of, ride, route_and_totals, set_trips, sign_up,
+  with_server,
 }
 
 test "riders take seats, wait in line, and move up as others leave or trips change" with scenarios {
@@ -65,7 +65,7 @@ test "riders take seats, wait in line, and move up as others leave or trips chan
 
     // A trip that's dropped loses its riders and its line for good.
     expect book(di, id, "early").json_at("") == di_late + first
-    expect set_trips_dropping(pat, id, past_midnight[1..], ["early"]).status() == 200
+    expect set_trips(pat, id, past_midnight[1..], drop: ["early"]).status() == 200
     expect booking(bo, id) == "\{}" and booking(cy, id) == "\{}"
     expect booking(di, id) == di_late + "}"
     expect set_trips(pat, id, past_midnight).status() == 200
@@ -152,7 +152,7 @@ test "whatever fails, an acknowledged booking is kept, and a seat passes on whol
   set_time_limit(5m)
   with_server(() => {
     Commute { id, pat, ann, bo, cy, di, .. } = closed_commute()
-    expect set_trips(pat, id, [("early", "08:00", 1), ("late", "09:00", 1)]).status() == 200
+    expect set_trips(pat, id, one_seat_each).status() == 200
     for (rider, trip) in [(ann, "early"), (bo, "late"), (bo, "early"), (cy, "late")] {
       expect book(rider, id, trip).status() == 200
     }

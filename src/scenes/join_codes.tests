@@ -1,20 +1,21 @@
 // Joining a server that has JOIN_CODES set.
 import tasks
 import server/scenarios {
-  Reply, anonymous, as_user, checkpoint, count_files_containing, kill, run_command, start, wait,
+  anonymous, as_user, checkpoint, count_files_containing, kill, run_command, start, wait,
   write_file,
 }
 import ../main
-import ./steps { first_code, join, log_in, second_code, third_code, with_server, with_two_codes }
-
-fn is_bad_code(reply: Reply) -> Bool {
-  reply.status() == 403 and reply.text_at("error") == "bad_code"
+import ./steps {
+  first_code, join, log_in, post_login, refusal_of, second_code, third_code, with_server,
+  with_two_codes,
 }
+
+const bad_code: (Int, Text) = (403, "bad_code")
 
 test "a missing, unknown or used code gets the same refusal, and makes no account" with scenarios {
   with_two_codes(() => {
     missing = anonymous().post("/join", `{"name":"bo","password":"bo password"}`)
-    expect is_bad_code(missing)
+    expect refusal_of(missing) == bad_code
     expect join("ann", first_code).status() == 200
 
     codes: List<Text> = [
@@ -33,8 +34,9 @@ test "a missing, unknown or used code gets the same refusal, and makes no accoun
       }
     }
 
-    expect is_bad_code(anonymous().post("/join", `{"name":"bo","password":"bo password","code":5}`))
-    expect anonymous().post("/login", "name=bo&password=bo+password", :form).status() == 401
+    number = anonymous().post("/join", `{"name":"bo","password":"bo password","code":5}`)
+    expect refusal_of(number) == bad_code
+    expect post_login("bo").status() == 401
   })
 }
 
@@ -72,18 +74,17 @@ test "a code stays used after its member leaves, and one of five joins at once g
     wait(1m)
 
     write_file("codes.txt", "{first_code}\n{second_code}\n{third_code}\n")
-    expect is_bad_code(join("cy", third_code))
+    expect refusal_of(join("cy", third_code)) == bad_code
     kill()
     start([])
-    expect is_bad_code(join("ann", first_code))
+    expect refusal_of(join("ann", first_code)) == bad_code
     expect log_in("bo").get("/plans").status() == 200
 
     replies = simulate(only: [], () => tasks.map_index(5, i => join("rider{i}", third_code)))
     expect replies.count(reply => reply.status() == 200) == 1
-    expect replies.count(reply => is_bad_code(reply)) == 4
+    expect replies.count(reply => reply.status() != 200 and refusal_of(reply) == bad_code) == 4
     for i, reply in replies {
-      login = anonymous().post("/login", "name=rider{i}&password=rider{i}+password", :form)
-      expect (login.status() == 200) == (reply.status() == 200)
+      expect (post_login("rider{i}").status() == 200) == (reply.status() == 200)
     }
   })
 }
@@ -93,8 +94,7 @@ test "whatever fails, a code is used up exactly if it made an account" with scen
   with_two_codes(() => {
     joined = simulate(() => join("ann", first_code))
     start([])
-    has_account =
-      anonymous().post("/login", "name=ann&password=ann+password", :form).status() == 200
+    has_account = post_login("ann").status() == 200
     if joined.end is :status(200) { expect has_account }
     expect join("bo", first_code).status() == if has_account { 403 } else { 200 }
   })
@@ -110,7 +110,7 @@ test "a code is ignored without the setting, and an empty file lets only members
     write_file("codes.txt", "")
     start(["JOIN_CODES=codes.txt"])
     expect log_in("ann").get("/plans").status() == 200
-    expect is_bad_code(join("cy", first_code)) and is_bad_code(join("cy", ""))
+    for code in [first_code, ""] { expect refusal_of(join("cy", code)) == bad_code }
 
     write_file("codes.txt", first_code)
     start([])

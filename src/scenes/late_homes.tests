@@ -3,12 +3,12 @@ import tasks
 import server/scenarios { Reply, kill, set_disk_fault, start, wait }
 import server/two_worlds
 import ./commute {
-  Commute, closed_commute, early_and_late, early_from_e, open_commute, ride_from_e,
+  Commute, closed_commute, early_and_late, early_from_e, one_seat_each, open_commute, ride_from_e,
 }
 import ./sample_plans { line_plan }
 import ./steps {
   book, booking, close, closed_plan, counts, give_home, own_views, refusal_of, ride,
-  route_and_totals, set_trips, sign_up, with_server,
+  route_and_totals, set_trips, sign_up, with_key, with_server,
 }
 
 // Sends the second request while a slow disk holds up the first one's change. So the second reads
@@ -91,7 +91,7 @@ test "a plan that closed with no stops takes a home, and doesn't serve it" with 
 test "a home is refused while its plan is closing, and taken once it's closed" with scenarios {
   with_server(() => {
     Commute { id, pat, .. } = open_commute()
-    fay = sign_up("fay").with_header("idempotency-key", "k")
+    fay = with_key(sign_up("fay"), "k")
     (closing, refusal) =
       overlap(() => pat.post("/plans/{id}/close", ""), () => give_home(fay, id, "e", 30))
 
@@ -106,7 +106,7 @@ test "a home is refused while its plan is closing, and taken once it's closed" w
 test "a rider who moves keeps their seat and place only if they're still served" with scenarios {
   with_server(() => {
     Commute { id, pat, ann, bo, cy, di, .. } = closed_commute()
-    expect set_trips(pat, id, [("early", "08:00", 1), ("late", "09:00", 1)]).status() == 200
+    expect set_trips(pat, id, one_seat_each).status() == 200
     for (rider, trip) in [(ann, "late"), (bo, "early"), (bo, "late")] {
       expect book(rider, id, trip).status() == 200
     }

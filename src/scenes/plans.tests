@@ -4,7 +4,8 @@ import server/scenarios { anonymous, becomes_true, stored_rows, wait }
 import ./commute { Commute, closed_commute, early_and_late }
 import ./sample_plans { line_plan, town }
 import ./steps {
-  book, close, create_plan, give_home, route_and_totals, set_trips, sign_up, with_server,
+  book, close, create_plan, give_home, refusal_of, route_and_totals, set_trips, sign_up,
+  with_server,
 }
 
 test "a plan can't promise less privacy than two riders for each stop" with scenarios {
@@ -49,7 +50,7 @@ test "the workplace can't take the only stop from riders who need one" with scen
       .replace(`"seconds_per_stop":30`, `"seconds_per_stop":0`)
 
     refusal = pat.post("/plans", body.replace(`"c","d"]`, `"c","d","work"]`))
-    expect refusal.status() == 400 and refusal.text_at("error") == "bad_map"
+    expect refusal_of(refusal) == (400, "bad_map")
     expect refusal.text_at("message") == "possible_stops[4] is the workplace"
 
     id = pat.post("/plans", body).text_at("id")

@@ -14,7 +14,7 @@ test "a plan is saved once for each idempotency key, and survives a crash" with 
   with_server(() => {
     pat = sign_up("pat")
     for _ in 0..2 {
-      expect pat.with_header("idempotency-key", "k").post("/plans", town).status() == 201
+      expect with_key(pat, "k").post("/plans", town).status() == 201
     }
 
     kill()

@@ -29,10 +29,11 @@ pub fn sign_up(name: Str) -> TestClient {
   as_user(name).with_login(anonymous().post("/join", "name={name}&password={name}+password", :form))
 }
 
-pub fn log_in(name: Str) -> TestClient {
-  as_user(name)
-    .with_login(anonymous().post("/login", "name={name}&password={name}+password", :form))
+pub fn post_login(name: Str) -> Reply {
+  anonymous().post("/login", "name={name}&password={name}+password", :form)
 }
+
+pub fn log_in(name: Str) -> TestClient { as_user(name).with_login(post_login(name)) }
 
 pub fn join(name: Str, code: Str) -> Reply {
   body = json.object().put("name", name).put("password", "{name} password").put("code", code)
@@ -87,19 +88,17 @@ pub fn own_views(riders: [TestClient], id: Str) -> List<Text> {
 
 pub data SentTrip is Json { name: Text, arrive: Text, seats: Int }
 
-pub fn set_trips(planner: TestClient, id: Str, trips: [(Text, Text, Int)]) -> Reply {
-  sent = trips.map(((name, arrive, seats)) => SentTrip { name, arrive, seats })
-  planner.put("/plans/{id}/timetable", json.object().put("trips", sent).finish())
-}
-
-pub fn set_trips_dropping(
+// Each trip is a name, a time to arrive and a number of seats. An empty `drop` isn't sent.
+pub fn set_trips(
   planner: TestClient,
   id: Str,
   trips: [(Text, Text, Int)],
-  drop: List<Text>,
+  drop: List<Text> = [],
 ) -> Reply {
   sent = trips.map(((name, arrive, seats)) => SentTrip { name, arrive, seats })
-  planner.put("/plans/{id}/timetable", json.object().put("trips", sent).put("drop", drop).finish())
+  var body = json.object().put("trips", sent)
+  if not drop.is_empty() { body = body.put("drop", drop) }
+  planner.put("/plans/{id}/timetable", body.finish())
 }
 
 pub fn book(rider: TestClient, id: Str, trip: Str) -> Reply {

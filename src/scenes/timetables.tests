@@ -3,8 +3,8 @@ import tasks
 import server/scenarios { checkpoint, power_loss, start, wait }
 import ./commute { Commute, closed_commute, early_and_late, early_from_a, one_seat_each }
 import ./steps {
-  book, booking, close, create_plan, give_home, own_views, refusal_of, set_trips,
-  set_trips_dropping, sign_up, with_server,
+  book, booking, close, create_plan, give_home, own_views, refusal_of, set_trips, sign_up,
+  with_server,
 }
 
 test "the planner sets a timetable, and any member with the id sees its pickups" with scenarios {
@@ -77,14 +77,14 @@ test "a slip in a trip's name is refused, and costs nobody their seat or wait" w
     (shown, bookings) = (pat.get("/plans/{id}/timetable").body, own_views([bo, cy], id))
 
     slip: List<(Text, Text, Int)> = [("Early", "08:00", 1), ("late", "09:00", 1)]
-    for refusal in [set_trips(pat, id, slip), set_trips_dropping(pat, id, slip, ["Erly"])] {
-      expect refusal.status() == 409 and refusal.text_at("error") == "seats_taken"
+    for refusal in [set_trips(pat, id, slip), set_trips(pat, id, slip, drop: ["Erly"])] {
+      expect refusal_of(refusal) == (409, "seats_taken")
       expect refusal.text_at("message").contains("early")
     }
 
     expect pat.get("/plans/{id}/timetable").body == shown and own_views([bo, cy], id) == bookings
     for _ in 0..2 {
-      expect set_trips_dropping(pat, id, slip, ["early"]).status() == 200
+      expect set_trips(pat, id, slip, drop: ["early"]).status() == 200
       expect booking(bo, id) == "\{}" and booking(cy, id) == "\{}"
     }
   })
@@ -96,13 +96,13 @@ test "a trip can't be both kept and dropped, and an empty one can just be left o
     expect set_trips(pat, id, one_seat_each).status() == 200
     seat = book(bo, id, "early").json_at("")
     for member in [pat, bo] {
-      expect set_trips_dropping(member, id, one_seat_each, ["early"]).status() == 400
+      expect set_trips(member, id, one_seat_each, drop: ["early"]).status() == 400
     }
 
-    expect set_trips_dropping(pat, id, [("new", "08:00", 1)], ["early", "new"]).status() == 400
+    expect set_trips(pat, id, [("new", "08:00", 1)], drop: ["early", "new"]).status() == 400
     expect set_trips(pat, id, one_seat_each[..1]).int_at("trips.size") == 1
     unknown: List<Text> = ["", "late", "late", "x".repeat(101)]
-    expect set_trips_dropping(pat, id, one_seat_each[..1], unknown).status() == 200
+    expect set_trips(pat, id, one_seat_each[..1], drop: unknown).status() == 200
     expect booking(bo, id) == seat
   })
 }
@@ -119,7 +119,7 @@ test "a refusal names each booked trip that isn't dropped, and the log names non
     }
 
     since = checkpoint()
-    expect set_trips_dropping(pat, id, [("shrunk", "08:00", 1)], ["meant"]).text_at("message")
+    expect set_trips(pat, id, [("shrunk", "08:00", 1)], drop: ["meant"]).text_at("message")
       == "riders are booked on {odd} and {long}, which must be in either trips or drop"
 
     wait(10s)
