@@ -3,18 +3,27 @@
 import server/access_test { Customer }
 import server/request_search
 import server/scenarios
-import ./scenes/sample_plans { town }
-import ./scenes/steps { book, close, give_home, log_in, set_trips, sign_up, with_server }
+import ./scenes/sample_plans { SentPlan, SentStreet, SentTerms, town_map, town_plan }
+import ./scenes/steps {
+  book, close, create_plan, give_home, log_in, set_trips, sign_up, with_server,
+}
 
 fn set_up_customer(name: Str) -> Customer {
   (owner, spare) = (sign_up(name), log_in(name))
-  body = town
-    .replace("Shuttle", "{name} shuttle")
-    .replace(`"max_stops"`, `"seconds_per_stop":30,"min_riders_per_stop":2,"max_stops"`)
-    .replace(`"drive_seconds":120}`, `"drive_seconds":120,"stairs":false,"one_way":true}`)
+
+  // The searches try only the fields that they've seen, so this sends the optional ones too.
+  var plan = SentPlan {
+    name: "{name} shuttle",
+    terms: SentTerms { ..town_plan.terms, seconds_per_stop: 30, min_riders_per_stop: 2 },
+    map: town_map,
+  }
+
+  for edit road in plan.map.streets[..2] {
+    road = SentStreet { ..road, stairs: false, one_way: true }
+  }
 
   // One plan stays open, and the other is closed.
-  ids = List.filled_by(2, _ => owner.post("/plans", body).text_at("id"))
+  ids = List.filled_by(2, _ => create_plan(owner, plan))
   for id in ids { expect give_home(owner, id, "hill").status() == 204 }
   for i in 0..2 {
     expect give_home(sign_up("{name}{i}"), ids[1], "hill").status() == 204

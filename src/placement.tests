@@ -159,7 +159,7 @@ fn line_map() -> StreetMap {
   StreetMap {
     corners: ["a", "b", "c", "d", "work"],
     streets: List.filled_by(4, from => {
-      Street { from, to: from + 1, walk_seconds: 400, drive_seconds: 30 }
+      Street { from, to: from + 1, walk_seconds: 400, drive_seconds: 100 }
     }),
     possible_stops: [0, 1, 2, 3],
     workplace: 4,
@@ -191,6 +191,6 @@ test "one rider can tip the choice between two stops that enough riders need" {
   terms = Terms { max_stops: 2, max_route_minutes: 10 }
   others = [home_at(d, 1_200), home_at(d, 1_200)]
   expect place_stops(line_map(), terms, [home_at(b, 300)] + others)
-    == Outcome { stops: [b], route_seconds: 90, riders: 3, served: 3 }
+    == Outcome { stops: [b], route_seconds: 300, riders: 3, served: 3 }
   expect place_stops(line_map(), terms, [home_at(b, 1_200)] + others).stops == [d]
 }

@@ -2,8 +2,10 @@
 import tasks
 import server/scenarios { power_loss, start, wait }
 import ./commute { plan_with_riders }
-import ./sample_plans { town }
-import ./steps { close, closed_plan, create_plan, give_home, log_in, sign_up, with_server }
+import ./sample_plans { SentPlan, SentStreet, SentTerms, town_map }
+import ./steps {
+  add_riders, close, closed_plan, create_plan, give_home, log_in, sign_up, with_server,
+}
 
 test "closing shows the planner a route and totals, and nothing else" with scenarios {
   with_server(() => {
@@ -50,16 +52,14 @@ test "one-way streets and waits count toward the route's minutes" with scenarios
   with_server(() => {
     pat = sign_up("pat")
     minutes = each(8, 7)
-    body = town
-      .replace(`"max_route_minutes":10`, "\"max_route_minutes\":{minutes},\"seconds_per_stop\":30")
-      .replace(`"from":"oak","to":"elm",`, `"from":"elm","to":"oak","one_way":true,`)
-      .replace(`"streets":[`, `"streets":[{"from":"oak","to":"work","drive_seconds":300},`)
+    terms = SentTerms { max_stops: 2, max_route_minutes: minutes, seconds_per_stop: 30 }
+    var map = town_map.with_street_changed("oak", "elm", street => {
+      street = SentStreet { ..street, from: "elm", to: "oak", one_way: true }
+    })
 
-    id = pat.post("/plans", body).text_at("id")
-    for i, corner in ["oak", "oak", "oak", "elm", "elm", "elm"] {
-      expect give_home(sign_up("rider{i}"), id, corner).status() == 204
-    }
-
+    map.streets.insert(0, SentStreet { from: "oak", to: "work", drive_seconds: 300 })
+    id = create_plan(pat, SentPlan { terms, map })
+    add_riders(id, List.filled(3, (Text("oak"), 300)) + List.filled(3, (Text("elm"), 300)))
     expect close(pat, id).json_at("route")
       == if minutes == 8 {
         `{"stops":["elm","oak"],"seconds":480}`

@@ -1,17 +1,15 @@
 // Plans that already have riders, with the trips and replies that several subjects' scenes use.
 import server/scenarios { TestClient }
 import ./sample_plans { line_plan }
-import ./steps { close, create_plan, give_home, route_and_totals, sign_up }
+import ./steps { add_riders, close, create_plan, give_home, route_and_totals, sign_up }
 
 // ## In the town
 
 // Three riders can reach oak, and three can reach elm. Only one can reach pier.
 pub fn plan_with_riders(planner: TestClient) -> Text {
   id = create_plan(planner)
-  for i, corner in ["hill", "ramp", "oak", "mews", "mews", "elm", "quay"] {
-    expect give_home(sign_up("rider{i}"), id, corner).status() == 204
-  }
-
+  corners: List<Text> = ["hill", "ramp", "oak", "mews", "mews", "elm", "quay"]
+  add_riders(id, corners.map(corner => (corner, 300)))
   id
 }
 
@@ -30,7 +28,7 @@ pub data Commute {
 pub fn open_commute() -> Commute {
   (pat, ann, bo) = (sign_up("pat"), sign_up("ann"), sign_up("bo"))
   (cy, di, ed) = (sign_up("cy"), sign_up("di"), sign_up("ed"))
-  id = pat.post("/plans", line_plan).text_at("id")
+  id = create_plan(pat, line_plan)
   homes = [(ann, "a", 400), (bo, "b", 0), (cy, "e", 30), (di, "d", 0), (ed, "work", 0)]
   for (rider, corner, limit) in homes { expect give_home(rider, id, corner, limit).status() == 204 }
   Commute { id, pat, ann, bo, cy, di, ed }

@@ -7,7 +7,7 @@ import ./commute {
 }
 import ./sample_plans { line_plan }
 import ./steps {
-  book, booking, close, closed_plan, counts, give_home, own_views, refusal_of, ride,
+  book, booking, close, closed_plan, counts, create_plan, give_home, own_views, refusal_of, ride,
   route_and_totals, set_trips, sign_up, with_key, with_server,
 }
 
@@ -80,7 +80,7 @@ test "a home that's given after closing counts at once, and leaves the plan as i
 test "a plan that closed with no stops takes a home, and doesn't serve it" with scenarios {
   with_server(() => {
     (pat, fay) = (sign_up("pat"), sign_up("fay"))
-    id = pat.post("/plans", line_plan).text_at("id")
+    id = create_plan(pat, line_plan)
     closed = close(pat, id)
     expect closed.int_at("route.stops.size") == 0
     expect give_home(fay, id, "b", 400).status() == 204

@@ -2,18 +2,19 @@
 import tasks
 import server/scenarios { anonymous, becomes_true, stored_rows, wait }
 import ./commute { Commute, closed_commute, early_and_late }
-import ./sample_plans { line_plan, town }
+import ./sample_plans { SentPlan, SentTerms, line_map, line_terms, town_map, town_plan }
 import ./steps {
-  book, close, create_plan, give_home, refusal_of, route_and_totals, set_trips, sign_up,
-  with_server,
+  add_riders, book, close, create_plan, give_home, post_plan, refusal_of, route_and_totals,
+  set_trips, sign_up, with_server,
 }
 
 test "a plan can't promise less privacy than two riders for each stop" with scenarios {
   with_server(() => {
     pat = sign_up("pat")
-    expect pat.post("/plans", town).int_at("terms.min_riders_per_stop") == 3
+    expect post_plan(pat, town_plan).int_at("terms.min_riders_per_stop") == 3
 
-    refusal = pat.post("/plans", town.replace(`"max_stops"`, `"min_riders_per_stop":1,"max_stops"`))
+    terms = SentTerms { ..town_plan.terms, min_riders_per_stop: 1 }
+    refusal = post_plan(pat, SentPlan { terms, map: town_map })
     expect refusal.status() == 400 and refusal.text_at("field") == "terms.min_riders_per_stop"
   })
 }
@@ -22,7 +23,7 @@ test "whoever has a plan's id can read its terms and map, but only its planner l
     with scenarios {
   with_server(() => {
     (pat, ann) = (sign_up("pat"), sign_up("ann"))
-    id = pat.post("/plans", town).text_at("id")
+    id = create_plan(pat)
     expect ann.get("/plans/{id}").int_at("terms.max_stops") == 2
     expect ann.get("/plans/{id}/map").text_at("streets.3.from") == "hill"
     expect ann.get("/plans").int_at("plans.size") == 0
@@ -34,30 +35,28 @@ test "whoever has a plan's id can read its terms and map, but only its planner l
 test "a bad map is refused with the reason" with scenarios {
   with_server(() => {
     pat = sign_up("pat")
-    refusal = pat.post("/plans", town.replace(`"pier"]`, `"mars"]`))
-    expect refusal.status() == 400
-    expect refusal.text_at("message") == "possible_stops[2] isn't the end of any street"
-    expect pat.post("/plans", town.replace(`"pier"]`, `"hill"]`)).text_at("message")
-      == "no road leads from possible_stops[2] to the workplace"
+    (stop, reason) = each(
+      ("mars", "possible_stops[2] isn't the end of any street"),
+      ("hill", "no road leads from possible_stops[2] to the workplace"),
+    )
+
+    map = town_map.with_stops(["oak", "elm", stop])
+    refusal = post_plan(pat, SentPlan { ..town_plan, map })
+    expect refusal.status() == 400 and refusal.text_at("message") == reason
   })
 }
 
 test "the workplace can't take the only stop from riders who need one" with scenarios {
   with_server(() => {
     pat = sign_up("pat")
-    body = line_plan
-      .replace(`"max_stops":2`, `"max_stops":1`)
-      .replace(`"seconds_per_stop":30`, `"seconds_per_stop":0`)
-
-    refusal = pat.post("/plans", body.replace(`"c","d"]`, `"c","d","work"]`))
+    terms = SentTerms { ..line_terms, max_stops: 1, seconds_per_stop: 0 }
+    map = line_map.with_stops(["a", "b", "c", "d", "work"])
+    refusal = post_plan(pat, SentPlan { terms, map })
     expect refusal_of(refusal) == (400, "bad_map")
     expect refusal.text_at("message") == "possible_stops[4] is the workplace"
 
-    id = pat.post("/plans", body).text_at("id")
-    for i, corner in ["work", "work", "work", "b", "b"] {
-      expect give_home(sign_up("rider{i}"), id, corner, 0).status() == 204
-    }
-
+    id = create_plan(pat, SentPlan { terms, map: line_map })
+    add_riders(id, [("work", 0), ("work", 0), ("work", 0), ("b", 0), ("b", 0)])
     expect route_and_totals(close(pat, id)) == (`{"stops":["b"],"seconds":300}`, 2, 5)
   })
 }

@@ -4,17 +4,17 @@ import server/scenarios {
   Call, Reply, StoredRow, TestClient, count_files_containing, kill, start, stored_rows, wait,
 }
 import ./commute { Commute, closed_commute, early_from_a, one_seat_each, open_commute }
-import ./sample_plans { line_plan, town }
+import ./sample_plans { line_plan, town_plan }
 import ./steps {
-  SentTrip, book, close, closed_plan, counts, give_home, refusal_of, set_trips, sign_up, with_key,
-  with_server,
+  SentTrip, book, close, closed_plan, counts, give_home, post_plan, refusal_of, set_trips, sign_up,
+  with_key, with_server,
 }
 
 test "a plan is saved once for each idempotency key, and survives a crash" with scenarios {
   with_server(() => {
     pat = sign_up("pat")
     for _ in 0..2 {
-      expect with_key(pat, "k").post("/plans", town).status() == 201
+      expect post_plan(with_key(pat, "k"), town_plan).status() == 201
     }
 
     kill()
@@ -97,7 +97,7 @@ type Writes = List<Write> where it.size <= 8
 fn Commute.request(self, write: Write, key: Str) -> Call {
   (pat, ann, plan) = (with_key(@pat, key), with_key(@ann, key), "/plans/{@id}")
   match write {
-    :create => pat.new_request("POST", "/plans", line_plan)
+    :create => pat.new_request("POST", "/plans", json.encode(line_plan))
     :close => pat.new_request("POST", "{plan}/close", "")
     :delete => pat.new_request("DELETE", plan, "")
     :timetable => {

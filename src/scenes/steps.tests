@@ -3,7 +3,7 @@
 import json { Json }
 import server/scenarios { Reply, TestClient, anonymous, as_user, becomes_true }
 import ../main
-import ./sample_plans { town }
+import ./sample_plans { SentPlan, town_plan }
 
 // ## The server
 
@@ -46,7 +46,14 @@ pub fn with_key(client: TestClient, key: Str) -> TestClient {
 
 // ## Plans
 
-pub fn create_plan(planner: TestClient) -> Text { planner.post("/plans", town).text_at("id") }
+pub fn post_plan(planner: TestClient, plan: SentPlan) -> Reply {
+  planner.post("/plans", json.encode(plan))
+}
+
+// Returns the plan's id.
+pub fn create_plan(planner: TestClient, plan: SentPlan = town_plan) -> Text {
+  post_plan(planner, plan).text_at("id")
+}
 
 pub fn closed_plan(client: TestClient, id: Str) -> Reply {
   expect becomes_true(5m, () => client.get("/plans/{id}").text_at("status") == "closed")
@@ -73,6 +80,13 @@ pub fn give_home(
 ) -> Reply {
   home = json.object().put("corner", corner).put("max_walk_seconds", max_walk_seconds)
   rider.put("/plans/{plan}/home", home.put("avoid_stairs", avoid_stairs).finish())
+}
+
+// Signs up rider0, rider1 and so on, who each give one of these corners and limits.
+pub fn add_riders(id: Str, homes: [(Text, Int)]) {
+  for i, (corner, limit) in homes {
+    expect give_home(sign_up("rider{i}"), id, corner, limit).status() == 204
+  }
 }
 
 pub fn ride(rider: TestClient, id: Str) -> Text { rider.get("/plans/{id}/ride").json_at("") }
