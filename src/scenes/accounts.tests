@@ -1,6 +1,38 @@
 // Sessions, and deleting an account.
 import server/scenarios { becomes_true, day, set_disk_fault, stored_rows, wait }
-import ./steps { close, create_plan, give_home, sign_up, with_server }
+import ./commute { Commute, closed_commute, early_from_a, one_seat_each }
+import ./steps {
+  book, booking, close, counts, create_plan, give_home, log_in, set_trips, sign_up, with_server,
+}
+
+test "logging out ends that session alone, and keeps its rider's booking" with scenarios {
+  with_server(() => {
+    Commute { id, pat, ann, .. } = closed_commute()
+    expect set_trips(pat, id, one_seat_each).status() == 200
+    expect book(ann, id, "early").status() == 200
+    second_session = log_in("ann")
+
+    expect ann.post("/logout", "").status() == 204
+    expect ann.get("/plans/{id}/booking").status() == 401
+    expect booking(second_session, id) == early_from_a
+  })
+}
+
+test "someone who takes the name of a member who left gets nothing of theirs" with scenarios {
+  with_server(() => {
+    Commute { id, pat, ann, .. } = closed_commute()
+    expect set_trips(pat, id, one_seat_each).status() == 200
+    expect book(ann, id, "early").status() == 200
+    expect ann.delete("/me").status() == 204
+
+    namesake = sign_up("ann")
+    for view in ["home", "ride", "booking"] {
+      expect namesake.get("/plans/{id}/{view}").status() == 404
+    }
+
+    expect counts(pat, id) == [(0, 0), (0, 0)]
+  })
+}
 
 test "leaving deletes a rider's homes, and a planner's plans with the homes in them"
     with scenarios {

@@ -5,7 +5,7 @@ import ../main
 import ../samples { town_json }
 import ./commute { Commute, open_commute }
 import ./sample_plans {
-  SentMap, SentPlan, SentStreet, line_map, line_plan, line_terms, town_map, town_plan,
+  SentMap, SentPlan, SentStreet, SentTerms, line_map, line_plan, line_terms, town_map, town_plan,
 }
 import ./steps {
   close, create_plan, first_code, give_home, join, post_plan, refusal_of, route_and_totals, sign_up,
@@ -101,6 +101,25 @@ test "a map that differs at all from an approved one is refused, after any 400" 
 
     expect post_plan(pat, SentPlan { ..plan_for(others[0]), name: "" }).status() == 400
     expect pat.get("/plans").body == listed
+  })
+}
+
+test "an approved map takes any terms, up to the planner's quota" with scenarios {
+  with_server(() => {
+    approve([line_map])
+    pat = sign_up("pat")
+    ids = List.filled_by(20, i => {
+      terms = SentTerms { ..line_terms, max_route_minutes: 1 + i }
+      create_plan(pat, SentPlan { terms, map: line_map })
+    })
+
+    refusal = post_plan(pat, line_plan)
+    expect refusal.status() == 409 and refusal.text_at("message") == "you have too many plans"
+    without_c = plan_for(line_map.with_stops(["a", "b", "d"]))
+    expect refusal_of(post_plan(pat, without_c)) == (403, "map_not_approved")
+
+    expect pat.delete("/plans/{ids[0]}").status() == 204
+    expect post_plan(pat, line_plan).status() == 201
   })
 }
 

@@ -1,6 +1,6 @@
 // Plans that already have riders, with the trips and replies that several subjects' scenes use.
 import server/scenarios { TestClient }
-import ./sample_plans { line_plan }
+import ./sample_plans { SentPlan, line_plan }
 import ./steps { add_riders, close, create_plan, give_home, route_and_totals, sign_up }
 
 // ## In the town
@@ -25,18 +25,18 @@ pub data Commute {
   ed: TestClient,
 }
 
-pub fn open_commute() -> Commute {
+pub fn open_commute(plan: SentPlan = line_plan) -> Commute {
   (pat, ann, bo) = (sign_up("pat"), sign_up("ann"), sign_up("bo"))
   (cy, di, ed) = (sign_up("cy"), sign_up("di"), sign_up("ed"))
-  id = create_plan(pat, line_plan)
+  id = create_plan(pat, plan)
   homes = [(ann, "a", 400), (bo, "b", 0), (cy, "e", 30), (di, "d", 0), (ed, "work", 0)]
   for (rider, corner, limit) in homes { expect give_home(rider, id, corner, limit).status() == 204 }
   Commute { id, pat, ann, bo, cy, di, ed }
 }
 
 // Everyone but Ed is served.
-pub fn closed_commute() -> Commute {
-  commute = open_commute()
+pub fn closed_commute(plan: SentPlan = line_plan) -> Commute {
+  commute = open_commute(plan)
   expect route_and_totals(close(commute.pat, commute.id))
     == (`{"stops":["b","d"],"seconds":360}`, 4, 5)
   commute

@@ -5,7 +5,7 @@ import server/two_worlds
 import ./commute {
   Commute, closed_commute, early_and_late, early_from_e, one_seat_each, open_commute, ride_from_e,
 }
-import ./sample_plans { line_plan }
+import ./sample_plans { SentPlan, SentStreet, line_map, line_plan }
 import ./steps {
   book, booking, close, closed_plan, counts, create_plan, give_home, own_views, refusal_of, ride,
   route_and_totals, set_trips, sign_up, with_key, with_server,
@@ -127,6 +127,27 @@ test "a rider who moves keeps their seat and place only if they're still served"
     expect book(bo, id, "late").int_at("waiting.place") == 2
     expect give_home(di, id, "c", 0).status() == 204 and booking(di, id) == "\{}"
     expect counts(pat, id) == [(1, 0), (1, 1)]
+  })
+}
+
+test "a rider who comes to avoid stairs keeps their seat only if the longer way is in reach"
+    with scenarios {
+  with_server(() => {
+    var map = line_map.with_street_changed("e", "d", street => street.stairs = true)
+    map.streets.push(SentStreet { from: "e", to: "d", walk_seconds: 200 })
+    Commute { id, pat, cy, di, .. } = closed_commute(SentPlan { ..line_plan, map })
+    expect set_trips(pat, id, one_seat_each).status() == 200
+    expect book(cy, id, "early").json_at("") == early_from_e
+    expect book(di, id, "early").int_at("waiting.place") == 1
+
+    expect give_home(cy, id, "e", 200, avoid_stairs: true).status() == 204
+    expect ride(cy, id) == `{"served":true,"stop":"d","walk":{"seconds":200,"corners":["e","d"]}}`
+    expect booking(cy, id)
+      == `{"seat":{"trip":"early","stop":"d","pickup":"07:57","leave_home":"07:53"}}`
+
+    expect give_home(cy, id, "e", 199, avoid_stairs: true).status() == 204
+    expect booking(cy, id) == "\{}"
+    expect di.get("/plans/{id}/booking").text_at("seat.trip") == "early"
   })
 }
 

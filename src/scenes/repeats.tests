@@ -71,6 +71,19 @@ test "a booking's repeat gets the first reply, whatever has become of the home o
   })
 }
 
+test "a refused booking doesn't use up its key, and each member's keys are their own"
+    with scenarios {
+  with_server(() => {
+    Commute { id, pat, ann, bo, .. } = closed_commute()
+    expect refusal_of(book(with_key(ann, "first"), id, "early")) == (400, "unknown_trip")
+
+    expect set_trips(pat, id, one_seat_each).status() == 200
+    expect_first_reply(ann, id)
+    expect book(with_key(bo, "first"), id, "early").json_at("")
+      == `{"waiting":{"trip":"early","place":1}}`
+  })
+}
+
 // The plan goes at once, so after that only the kept reply has the trip's name.
 test "the reply that's kept for repeats is out of the data folder within two days" with scenarios {
   with_server(() => {

@@ -56,6 +56,19 @@ test "a timetable is taken just up to its limits, in the order given" with scena
   })
 }
 
+test "a timetable as it's shown can't be sent back" with scenarios {
+  with_server(() => {
+    Commute { id, pat, ann, .. } = closed_commute()
+    expect set_trips(pat, id, one_seat_each).status() == 200
+    expect book(ann, id, "early").status() == 200
+
+    shown = pat.get("/plans/{id}/timetable").body
+    refusal = pat.put("/plans/{id}/timetable", shown)
+    expect refusal.status() == 400 and refusal.text_at("field") == "trips[0].booked"
+    expect pat.get("/plans/{id}/timetable").body == shown
+  })
+}
+
 test "a timetable needs a closed plan that has stops" with scenarios {
   with_server(() => {
     pat = sign_up("pat")
@@ -104,6 +117,21 @@ test "a trip can't be both kept and dropped, and an empty one can just be left o
     unknown: List<Text> = ["", "late", "late", "x".repeat(101)]
     expect set_trips(pat, id, one_seat_each[..1], drop: unknown).status() == 200
     expect booking(bo, id) == seat
+  })
+}
+
+test "a rider whose trip is dropped keeps their place in another's line" with scenarios {
+  with_server(() => {
+    Commute { id, pat, bo, cy, di, .. } = closed_commute()
+    expect set_trips(pat, id, one_seat_each).status() == 200
+    for (rider, trip) in [(cy, "late"), (bo, "early"), (bo, "late"), (di, "late")] {
+      expect book(rider, id, trip).status() == 200
+    }
+
+    expect set_trips(pat, id, one_seat_each[1..], drop: ["early"]).status() == 200
+    expect booking(bo, id) == `{"waiting":{"trip":"late","place":1}}`
+    expect booking(di, id) == `{"waiting":{"trip":"late","place":2}}`
+    expect cy.get("/plans/{id}/booking").text_at("seat.trip") == "late"
   })
 }
 
