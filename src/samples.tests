@@ -33,7 +33,8 @@ pub fn in_town(name: Str) -> Corner { town().corners.find(name) else panic("no s
 
 pub const corner_count = 10
 
-// Corner 0 is the workplace, and corners 0 to 6 are the possible stops.
+// Corner 0 is the workplace, and corners 0 to 6 are the possible stops. A new plan can't list its
+// workplace as a stop, but an older one may, and still has to close and give rides.
 pub fn random_map(edit rng: random.Rng) -> StreetMap {
   streets = List.filled_by(8 + rng.below(20), _ => Street {
     from: rng.below(corner_count),

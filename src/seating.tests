@@ -2,7 +2,7 @@ import random
 import ./timetable { ClockTime }
 
 // ## A plain model of one plan's bookings
-// It follows the ticket's words, and calls none of the real code.
+// It follows "Trips and seats" in README.md, and calls none of the real code.
 
 data ModelTrip { name: Text, seats: Int, seated: List<Text> = [], line: List<Text> = [] }
 data Model { trips: List<ModelTrip> = [] }
