@@ -6,7 +6,7 @@ import server/saved_state { Tx }
 import server/verbs { Verbs }
 import ./access
 import ./answers { answer }
-import ./riders { ride_view, RideInputs }
+import ./ride_search { RideSearch, search_ride }
 import ./seating { Place, Seating }
 import ./state { database, passes_seats_on, State }
 import ./timetable { ClockTime }
@@ -20,56 +20,41 @@ pub fn add_routes(edit router: http.Router<Text>) {
   })
 }
 
-// Where a served rider gets on. `stop` is a position in the route. Only `boarding_of` makes one.
-pub type Boarding { plan_id: Text, rider: Text, inputs: RideInputs, stop: Size, walk_seconds: Size }
-  claim @inputs.have_ride()
-
-pub fn boarding_of(state: State, caller: SignedIn<Text>, id: Str) -> Boarding {
+// Fails unless the caller is served from the home that they now have in the plan.
+pub fn search_to_book(
+  state: State,
+  caller: SignedIn<Text>,
+  id: Str,
+  earlier: RideSearch? = none,
+) -> RideSearch {
   claim succeeds == access.is_served(state, id, caller.id)
-  claim if succeeds { result.plan_id == id and result.rider == caller.id }
+  claim if succeeds { result.boarding is not none }
 
-  ride = ride_view(state, caller, id)
-  (some(name), some(walk)) = (ride.stop, ride.walk)
-    else fail error.conflict("no stop is within your walk", code: "not_served")
-
-  plan = access.plan(state, id)
-  stop = plan.outcome().stops.find_where(corner => plan.map.corners[corner] == name)
-    else panic("a ride's stop is on the route")
-
-  inputs = RideInputs(plan, access.own_home(state, caller, id))
-  Boarding { plan_id: id, rider: caller.id, inputs, stop, walk_seconds: walk.seconds }
-}
-
-// Searches the map again only if the rider has changed their home since `earlier` was worked out.
-pub fn boarding_now(state: State, caller: SignedIn<Text>, earlier: Boarding) -> Boarding {
-  require earlier.rider == caller.id
-  claim succeeds == access.is_served(state, earlier.plan_id, caller.id)
-  claim if succeeds {
-    result.plan_id == earlier.plan_id and result.rider == caller.id
+  search = search_ride(access.plan(state, id), access.own_home(state, caller, id), earlier)
+  if search.boarding is none {
+    fail error.conflict("no stop is within your walk", code: "not_served")
   }
 
-  id = earlier.plan_id
-  inputs = RideInputs(access.plan(state, id), access.own_home(state, caller, id))
-  if inputs == earlier.inputs { earlier } else { boarding_of(state, caller, id) }
+  search
 }
 
 data WantedTrip is Json { trip: Text }
 
 fn book(caller: SignedIn<Text>, request: Request, id: Str, wanted: WantedTrip) -> Response {
-  earlier = database.read(request, state => answer(() => boarding_of(state, caller, id)))
+  earlier = database.read(request, state => answer(() => search_to_book(state, caller, id)))
   database.write(request, caller, (state, tx) => {
-    boarding = boarding_now(state, caller, earlier.or_refuse())
-    save_booking(edit state, tx, boarding, wanted.trip)
-    http.json_of(200, booked_view(state, caller, boarding))
+    if caller.id != tx.user_id { panic("riders book only for themselves") }
+    search = search_to_book(state, caller, id, earlier.or_refuse())
+    save_booking(edit state, tx, id, wanted.trip)
+    http.json_of(200, booked_view(state, caller, id, search))
   })
 }
 
-pub fn save_booking(edit state: State, tx: Tx, boarding: Boarding, trip: Str) {
-  // All that's saved of the boarding is whose it is.
-  claim before Seating.book(_, key, _) { key == (boarding.plan_id, boarding.rider) }
+// It isn't given the search, so nothing of the rider's stop or walk can be saved.
+pub fn save_booking(edit state: State, tx: Tx, id: Str, trip: Str) {
+  claim before Seating.book(_, key, _) { key == (id, tx.user_id) }
 
-  if boarding.rider != tx.user_id { panic("riders book only for themselves") }
-  state.seating.book(access.own_key(state, tx.user_id, boarding.plan_id), trip)
+  state.seating.book(access.own_key(state, tx.user_id, id), trip)
 }
 
 fn cancel(caller: SignedIn<Text>, request: Request, id: Str) -> Response {
@@ -91,16 +76,22 @@ fn show_booking(caller: SignedIn<Text>, request: Request, id: Str) -> BookingVie
 pub fn booking_view(state: State, caller: SignedIn<Text>, id: Str) -> BookingView {
   booking = access.own_booking(state, caller, id)
   if booking.seat is none { return BookingView { waiting: booking.waiting } }
-  booked_view(state, caller, boarding_of(state, caller, id))
+  booked_view(state, caller, id, search_to_book(state, caller, id))
 }
 
-pub fn booked_view(state: State, caller: SignedIn<Text>, boarding: Boarding) -> BookingView {
-  booking = access.own_booking(state, caller, boarding.plan_id)
+pub fn booked_view(
+  state: State,
+  caller: SignedIn<Text>,
+  id: Str,
+  search: RideSearch,
+) -> BookingView {
+  booking = access.own_booking(state, caller, id)
   name = booking.seat else return BookingView { waiting: booking.waiting }
 
-  plan = access.plan(state, boarding.plan_id)
-  timetable = state.seating.timetables.get(boarding.plan_id) else panic("a seat has a timetable")
+  plan = access.plan(state, id)
+  timetable = state.seating.timetables.get(id) else panic("a seat has a timetable")
   trip = timetable.trip(name) else panic("a seat is on one of the timetable's trips")
+  boarding = search.boarding else panic("a rider with a seat is served")
   pickup = timetable.pickup(trip, boarding.stop)
   seat = SeatView {
     trip: name,

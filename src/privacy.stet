@@ -9,11 +9,12 @@ import server/private_rows { Private }
 import server/saved_state { Tx }
 import ./access
 import ./answers { answer }
-import ./bookings { Boarding }
+import ./bookings
 import ./closing
 import ./home { Home }
 import ./plans
-import ./riders { NamedHome, Reach }
+import ./ride_search { RideSearch }
+import ./riders { NamedHome }
 import ./state { HomeKey, Plan, State }
 import ./trips { NewTimetable }
 import ./views
@@ -88,31 +89,20 @@ pub fn home_changes_no_timetable(edit state: State, swap: Swap, id: Str) -> Proo
   swap.changes_no_answer(edit state, saved => trips.timetable_view(saved, id))
 }
 
-pub fn home_changes_no_other_boarding(
+pub fn home_changes_no_other_search_to_book(
   edit state: State,
   swap: Swap,
   caller: SignedIn<Text>,
   id: Str,
+  earlier: RideSearch?,
 ) -> ProofOnly<Bool> fails nothing {
   claim result
 
   if caller.id == swap.rider { return proof_only(true) }
-  swap.changes_no_answer(edit state, saved => bookings.boarding_of(saved, caller, id))
+  swap.changes_no_answer(edit state, saved => bookings.search_to_book(saved, caller, id, earlier))
 }
 
-pub fn home_changes_no_other_recheck(
-  edit state: State,
-  swap: Swap,
-  caller: SignedIn<Text>,
-  earlier: Boarding,
-) -> ProofOnly<Bool> fails nothing {
-  claim result
-
-  if caller.id == swap.rider { return proof_only(true) }
-  swap.changes_no_answer(edit state, saved => bookings.boarding_now(saved, caller, earlier))
-}
-
-pub fn home_changes_no_reach(
+pub fn home_changes_no_search_if_booked(
   edit state: State,
   swap: Swap,
   caller: SignedIn<Text>,
@@ -121,7 +111,7 @@ pub fn home_changes_no_reach(
 ) -> ProofOnly<Bool> fails nothing {
   claim result
 
-  swap.changes_no_answer(edit state, saved => riders.reach_if_booked(saved, caller, id, given))
+  swap.changes_no_answer(edit state, saved => riders.search_if_booked(saved, caller, id, given))
 }
 
 pub fn home_changes_no_other_booking(
@@ -140,11 +130,12 @@ pub fn home_changes_no_booked_view(
   edit state: State,
   swap: Swap,
   caller: SignedIn<Text>,
-  boarding: Boarding,
+  id: Str,
+  search: RideSearch,
 ) -> ProofOnly<Bool> fails nothing {
   claim result
 
-  swap.changes_no_answer(edit state, saved => bookings.booked_view(saved, caller, boarding))
+  swap.changes_no_answer(edit state, saved => bookings.booked_view(saved, caller, id, search))
 }
 
 // ## Writes
@@ -206,7 +197,7 @@ pub fn home_changes_no_new_home(
   tx: Tx,
   id: Str,
   given: NamedHome,
-  earlier: Reach?,
+  earlier: RideSearch?,
 ) -> ProofOnly<Bool> fails nothing {
   claim result
 
@@ -237,12 +228,12 @@ pub fn home_changes_no_new_booking(
   state: State,
   swap: Swap,
   tx: Tx,
-  boarding: Boarding,
+  id: Str,
   trip: Str,
 ) -> ProofOnly<Bool> fails nothing {
   claim result
 
-  swap.changes_no_write(state, draft => bookings.save_booking(edit draft, tx, boarding, trip))
+  swap.changes_no_write(state, draft => bookings.save_booking(edit draft, tx, id, trip))
 }
 
 pub fn home_changes_no_cancellation(state: State, swap: Swap, tx: Tx, id: Str) -> ProofOnly<Bool>
@@ -255,7 +246,7 @@ pub fn home_changes_no_cancellation(state: State, swap: Swap, tx: Tx, id: Str) -
 // ## Giving a home
 // The proofs above are about a home that's already saved, and these are about saving one.
 
-pub data Giving { plan_id: Text, home: NamedHome, earlier: Reach? }
+pub data Giving { plan_id: Text, home: NamedHome, earlier: RideSearch? }
 
 fn Giving.attempt(self, edit state: State, tx: Tx) {
   _ = answer(() => riders.save_home(edit state, tx, @plan_id, @home, @earlier))

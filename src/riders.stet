@@ -8,10 +8,11 @@ import server/verbs { Verbs }
 import ./access
 import ./home { Home, Rider, WalkLimit }
 import ./placement { Outcome, place_stops }
-import ./state { database, HomeKey, passes_seats_on, Plan, State }
+import ./ride_search { RideSearch, search_ride }
+import ./state { database, HomeKey, passes_seats_on, State }
 import ./street_map { CornerName, StreetMap, Corner }
 import ./terms { Terms }
-import ./walking { can_be_served, Footpaths, serves, Walk }
+import ./walking { can_be_served, quickest_walk, serves, Walk }
 
 // No path names a rider, so there's no way to ask about anyone but yourself.
 pub fn add_routes(edit router: http.Router<Text>) {
@@ -32,15 +33,20 @@ fn NamedHome.on(self, map: StreetMap) -> Home? {
 }
 
 fn give_home(caller: SignedIn<Text>, request: Request, id: Str, given: NamedHome) -> Response {
-  earlier = database.read(request, state => reach_if_booked(state, caller, id, given))
+  earlier = database.read(request, state => search_if_booked(state, caller, id, given))
   database.write(request, caller, (state, tx) => save_home(edit state, tx, id, given, earlier))
 }
 
 // Only a rider with a booking to lose needs the map to be searched. Refusing is left to the change.
-pub fn reach_if_booked(state: State, caller: SignedIn<Text>, id: Str, given: NamedHome) -> Reach? {
+pub fn search_if_booked(
+  state: State,
+  caller: SignedIn<Text>,
+  id: Str,
+  given: NamedHome,
+) -> RideSearch? {
   if not state.seating.has_booking((id, caller.id)) { return none }
   plan = access.plan(state, id)
-  Reach.of(RideInputs(plan, try given.on(plan.map)))
+  search_ride(plan, try given.on(plan.map))
 }
 
 pub fn save_home(
@@ -48,7 +54,7 @@ pub fn save_home(
   tx: Tx,
   id: Str,
   given: NamedHome,
-  earlier: Reach?,
+  earlier: RideSearch?,
 ) -> Response {
   // A home on the map is accepted unless the plan is closing, and is saved as it was given.
   claim if state.plans.row(id) is some(plan)
@@ -78,7 +84,7 @@ pub fn save_home(
   state.homes.put(key, Private(tx.user_id, home))
   if plan.stage is :closed(_)
       and state.seating.has_booking(key)
-      and not is_served(RideInputs(plan, home), earlier) {
+      and search_ride(plan, home, earlier).boarding is none {
     state.seating.cancel(key)
   }
 
@@ -104,32 +110,6 @@ pub fn remove_home(edit state: State, tx: Tx, id: Str) -> Response {
 
   state.remove_home(access.own_key(state, tx.user_id, id))
   http.empty(204)
-}
-
-// All that a ride depends on. Other writers shouldn't have to wait for a search of the map, so a
-// handler searches before its change, and the change checks that these are still the same.
-pub data RideInputs { map: Frozen<StreetMap>, stops: List<Corner>, home: Home }
-
-pub fn RideInputs.new(plan: Plan, home: Home) -> RideInputs {
-  RideInputs { map: plan.map, stops: plan.outcome().stops, home }
-}
-
-pub spec fn RideInputs.have_ride(self) -> Bool { can_be_served(@map, @stops, @home) }
-
-// What a search of the map found for these inputs.
-pub type Reach { inputs: RideInputs, is_served: Bool }
-  claim @is_served == @inputs.have_ride()
-
-fn Reach.of(take inputs: RideInputs) -> Reach {
-  Reach { is_served: ride(inputs.map, inputs.stops, inputs.home).served, inputs }
-}
-
-// Searches the map only if `earlier` doesn't say, as when the rider has booked in the meantime.
-fn is_served(inputs: RideInputs, earlier: Reach?) -> Bool {
-  claim result == inputs.have_ride()
-
-  if earlier is some(reach) and reach.inputs == inputs { return reach.is_served }
-  Reach.of(inputs).is_served
 }
 
 // `corners` runs from the rider's home to their stop.
@@ -164,8 +144,7 @@ fn ride(map: StreetMap, stops: [Corner], home: Home) -> Ride {
     result.stop is none and result.walk is none
   }
 
-  footpaths = Footpaths.of(map)
-  walk = footpaths.toward(stops).walk_to_stop(home) else return Ride { served: false }
+  walk = quickest_walk(map, stops, home) else return Ride { served: false }
   Ride {
     served: true,
     stop: map.corners[walk.stop()],

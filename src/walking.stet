@@ -115,6 +115,12 @@ pub fn Directions.walk_to_stop(self, home: Home) -> Walk? {
   walk
 }
 
+// The same for just one rider, which takes a whole search of the map.
+pub fn quickest_walk(map: StreetMap, stops: [Corner], home: Home) -> Walk? {
+  footpaths = Footpaths.of(map)
+  footpaths.toward(stops).walk_to_stop(home)
+}
+
 fn follow(map: StreetMap, home: Home, streets: [Size]) -> Walk {
   claim is_usable(map, home, result)
 
