@@ -1,5 +1,5 @@
-// Closing a plan. The request only holds off new homes. Placing the stops can take
-// seconds, so it's a job, which is saved in the same change and so survives a restart.
+// Closing a plan. The request only marks it as `closing`. Placing the stops can take seconds, so
+// that is a job, which is saved in the same change and so survives a restart.
 import cores
 import error
 import tasks
@@ -31,13 +31,13 @@ pub fn add_routes(edit router: http.Router<Text>) {
 
 fn close(caller: SignedIn<Text>, request: Request, id: Str) -> Response {
   database.write(request, caller, (state, tx) => {
-    view = stop_taking_homes(edit state, tx, id)
+    view = start_closing(edit state, tx, id)
     Placements {}.add(edit tx, tx.user_id, id)
     http.json_of(202, view)
   })
 }
 
-pub fn stop_taking_homes(edit state: State, tx: Tx, id: Str) -> PlanView {
+pub fn start_closing(edit state: State, tx: Tx, id: Str) -> PlanView {
   claim succeeds
     == ((old state).plans.row(id) is some(plan)
       and plan.planner == tx.user_id

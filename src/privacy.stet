@@ -188,7 +188,7 @@ pub fn home_changes_no_closing(state: State, swap: Swap, tx: Tx, id: Str) -> Pro
     fails nothing {
   claim result
 
-  swap.changes_no_write(state, draft => closing.stop_taking_homes(edit draft, tx, id))
+  swap.changes_no_write(state, draft => closing.start_closing(edit draft, tx, id))
 }
 
 pub fn home_changes_no_new_home(

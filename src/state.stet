@@ -1,4 +1,6 @@
 // The stored data, and the rules that every change to it follows.
+part state_rules
+
 import error
 import settings
 import server/http
@@ -12,10 +14,6 @@ import ./placement { Outcome }
 import ./seating { Seating }
 import ./street_map { StreetMap }
 import ./terms { Terms }
-
-const most_plans_per_planner = 20
-const most_riders_per_plan = 10_000
-const most_homes_per_rider = 100
 
 pub type PlanName = Text where 1 <= it.size <= 200
 
@@ -128,128 +126,25 @@ pub State is saved_state.Stored {
 
   fn rules(before: State, after: State, edit tx: Tx) {
     // A new table won't compile until it's listed here.
-    State { plans, homes, used_codes, seating } = after
+    State { plans: _, homes: _, used_codes: _, seating: _ } = after
 
-    only_own_plans = plans.all_changes(before.plans, (_, old_plan, new_plan) => {
-      match (old_plan, new_plan) {
-        (none, some(plan)) | (some(plan), none) => plan.planner == tx.user_id
-        _ => true
-      }
-    })
+    plan_rules(before, after, edit tx)
+    home_rules(before, after, edit tx)
+    join_code_rules(before, after, edit tx)
+    timetable_rules(before, after, edit tx)
+    booking_rules(before, after, edit tx)
+    quota_rules(before, after, edit tx)
 
-    kept_only_own_plans = tx.keeps_rule("only its planner can add or remove a plan", only_own_plans)
-    proved require kept_only_own_plans
-
-    maps_are_approved = plans.all_changes(before.plans, (_, old_plan, new_plan) => {
-      match (old_plan, new_plan) {
-        (none, some(plan)) => settings.Given<Approval>.get().allows(plan.map)
-        _ => true
-      }
-    })
-
-    kept_maps_are_approved = tx.keeps_rule("a new plan's map is approved", maps_are_approved)
-    proved require kept_maps_are_approved
-
-    terms_are_fixed = plans.all_changes(before.plans, (_, old_plan, new_plan) => {
-      match (old_plan, new_plan) {
-        (some(was), some(now)) =>
-          was.planner == now.planner and was.terms == now.terms and was.map == now.map
-        _ => true
-      }
-    })
-
-    kept_terms_are_fixed =
-      tx.keeps_rule("a plan's planner, terms and map never change", terms_are_fixed)
-    proved require kept_terms_are_fixed
-
-    closes_once = plans.all_changes(before.plans, (_, old_plan, new_plan) => {
-      match (old_plan?.stage, new_plan?.stage) {
-        (none, some(:open)) | (some(:closing), some(:closed(_))) | (_, none) => true
-        (some(:open), some(:closing)) => old_plan?.planner == tx.user_id
-        (was, now) => was == now
-      }
-    })
-
-    kept_closes_once =
-      tx.keeps_rule("a plan is closed once, by its planner, and its outcome is final", closes_once)
-    proved require kept_closes_once
-
-    given_in_time = homes.all_changes(before.homes, ((plan_id, _), _, new_home) => {
-      new_home is none or plans.get(plan_id)?.stage is some(:open | :closed(_))
-    })
-
-    kept_given_in_time =
-      tx.keeps_rule("a home can be given only to an open or a closed plan", given_in_time)
-    proved require kept_given_in_time
-
-    only_own_homes = homes.all_changes(before.homes, ((plan_id, rider), _, new_home) => {
-      match new_home {
-        some(home) => rider == tx.user_id and home.owner == rider
-        none => rider == tx.user_id or not plans.has(plan_id)
-      }
-    })
-
-    kept_only_own_homes =
-      tx.keeps_rule("only its rider can change a home, while its plan exists", only_own_homes)
-    proved require kept_only_own_homes
-
-    homes_go_too = plans.all_changes(before.plans, (id, _, plan) => {
-      plan is not none or homes.count_under(id) == 0
-    })
-
-    kept_homes_go_too = tx.keeps_rule("a plan's homes are removed with it", homes_go_too)
-    proved require kept_homes_go_too
-
-    codes_stay_used = used_codes.all_old_rows(before.used_codes, _ => false)
-    kept_codes_stay_used = tx.keeps_rule("a used join code stays used", codes_stay_used)
-    proved require kept_codes_stay_used
-
-    only_own_timetables = seating.timetables.all_changes(
-      before.seating.timetables,
-      (id, _, now) => {
-        match plans.get(id) {
-          some(plan) => plan.planner == tx.user_id and plan.stage is :closed(_)
-          none => now is none
-        }
-      },
-    )
-
-    kept_only_own_timetables =
-      tx.keeps_rule("only its planner can set a closed plan's timetable", only_own_timetables)
-    proved require kept_only_own_timetables
-
-    timetables_go_too = plans.all_changes(before.plans, (id, _, plan) => {
-      plan is not none or not seating.timetables.has(id)
-    })
-
-    kept_timetables_go_too =
-      tx.keeps_rule("a plan's timetable is removed with it", timetables_go_too)
-    proved require kept_timetables_go_too
-
-    bookings_have_homes = seating.all_new_bookings(before.seating, key => homes.has(key))
-      and homes.all_changes(before.homes, (key, _, home) => {
-        home is not none or not seating.has_booking(key)
-      })
-
-    tx.guard_rule("no seat or wait is kept without its home", bookings_have_homes)
-
-    guard_seating(before.seating, seating, edit tx)
-    guard_quotas(before, after, edit tx)
-
+    // These are about every row, and not just those that changed. So they never run, and are proved
+    // to stay true from the empty state on. Only the tests that break rules skip the proof.
     if not tx.skips_proof {
-      proved require if before.seating.is_valid() { seating.is_valid() }
-      proved require if before.has_homes_for_bookings() { after.has_homes_for_bookings() }
+      proved require if before.seating.is_valid() { after.seating.is_valid() }
       proved require if before.books_only_served_riders() { after.books_only_served_riders() }
     }
   }
 }
 
-spec fn State.has_homes_for_bookings(self) -> Bool {
-  every key: HomeKey {
-    if @seating.has_booking(key) { @homes.row(key) is not none }
-  }
-}
-
+// A rider who is served has a home, so this also says that no booking is kept without one.
 spec fn State.books_only_served_riders(self) -> Bool {
   every key: HomeKey {
     if @seating.has_booking(key) { access.is_served(self, key.0, key.1) }
@@ -258,42 +153,5 @@ spec fn State.books_only_served_riders(self) -> Bool {
 
 // Data from before there were timetables opens with the same empty seating.
 pub proof fn new_state_is_valid() {
-  claim State {}.seating.is_valid(), State {}.has_homes_for_bookings()
-  claim State {}.books_only_served_riders()
-}
-
-fn guard_seating(before: Seating, after: Seating, edit tx: Tx) {
-  tx.guard_rule("no trip seats more than it has seats", after.overbooks_no_trip(before))
-  tx.guard_rule("riders wait only for a full trip", after.has_lines_only_for_full_trips(before))
-  tx.guard_rule("nobody passes another in a line", after.lets_nobody_pass(before))
-  tx.guard_rule("a booking is its rider's to change", after.respects_others(before, tx.user_id))
-}
-
-// A request may break these, so each has a message, which is sent with a 409.
-fn guard_quotas(before: State, after: State, edit tx: Tx) {
-  plans_fit = after.plans.all_new_values(
-    before.plans,
-    plan => plan.planner,
-    planner => {
-      after.plans.count_by(it => it.planner, planner) <= most_plans_per_planner
-    },
-  )
-
-  tx.guard_rule("a planner's plans fit their quota", plans_fit, message: "you have too many plans")
-
-  riders_fit = after.homes.all_changes(before.homes, ((plan_id, _), old_home, _) => {
-    old_home is not none or after.homes.count_under(plan_id) <= most_riders_per_plan
-  })
-
-  tx.guard_rule("a plan's riders fit its quota", riders_fit, message: "the plan is full")
-
-  homes_fit = after.homes.all_new_values(
-    before.homes,
-    home => home.owner,
-    rider => {
-      after.homes.count_by(it => it.rider, rider) <= most_homes_per_rider
-    },
-  )
-
-  tx.guard_rule("a rider's homes fit their quota", homes_fit, message: "you're in too many plans")
+  claim State {}.seating.is_valid(), State {}.books_only_served_riders()
 }
