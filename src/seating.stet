@@ -147,6 +147,10 @@ pub fn Seating.cancel(edit self, key: HomeKey) {
   @fill_seats(key.0, [vacated])
 }
 
+// Why a timetable is refused. `not_dropped` has the booked trips that it leaves out and that `drop`
+// doesn't name.
+pub type SeatsTaken = not_dropped(trips: List<Text>) | too_few_seats
+
 pub fn Seating.set_timetable(
   edit self,
   plan_id: Str,
@@ -161,24 +165,25 @@ pub fn Seating.set_timetable(
   }
 
   // A trip with no booked riders has no line either.
-  dropped = @trip_names(plan_id).filter(trip => timetable.trip(trip) is none)
-  unmeant = dropped.filter(trip => @booked(plan_id, trip) > 0 and not drop.has(trip))
-  if not unmeant.is_empty() { fail left_out(unmeant) }
+  left_out = @trip_names(plan_id).filter(trip => timetable.trip(trip) is none)
+  unmeant = left_out.filter(trip => @booked(plan_id, trip) > 0 and not drop.has(trip))
+  if not unmeant.is_empty() { fail SeatsTaken.not_dropped(unmeant) }
 
   if timetable.trips.any(trip => trip.seats < @booked(plan_id, trip.name)) {
-    fail error.conflict("a trip would have fewer seats than are booked", code: "seats_taken")
+    fail SeatsTaken.too_few_seats
   }
 
-  for done, trip in dropped {
+  for done, trip in left_out {
     invariant identical(@timetables, old @timetables),
-      @has_emptied(old self, plan_id, dropped[..done])
+      @has_emptied(old self, plan_id, left_out[..done])
 
     @empty_trip(plan_id, trip)
   }
 
   @timetables.put(plan_id, timetable)
   prove every trip: TripKey {
-    @held(trip) == if trip.0 == plan_id and dropped.has(trip.1) { 0 } else { (old self).held(trip) }
+    @held(trip)
+      == if trip.0 == plan_id and left_out.has(trip.1) { 0 } else { (old self).held(trip) }
   } by {
     @count_follows_seats(old self, trip)
   }
@@ -189,14 +194,6 @@ pub fn Seating.set_timetable(
 
   prove if (old self).is_valid() { @is_valid_but_for(plan_id, @trip_names(plan_id)) }
   @fill_seats(plan_id, @trip_names(plan_id))
-}
-
-// An error's message is logged, so the trips' names go in a sentence, which trips.stet sends.
-fn left_out(trips: [Text]) -> error.Error {
-  sentence: Literal = `riders are booked on {trips}, which must be in either trips or drop`
-  error.with_sentence(error.conflict(code: "seats_taken"), sentence, [
-    ("trips", trips.join(" and ")),
-  ])
 }
 
 fn Seating.trip_names(self, plan_id: Str) -> List<Text> {

@@ -75,8 +75,14 @@ fn Model.booking(self, rider: Str) -> Booking {
 
 fn trip_of(name: Str, seats: Int) -> Trip { Trip { name, arrive: ClockTime { minute: 0 }, seats } }
 
-fn refusal_code(change: fn() fails error.Error) -> Text? {
-  change() catch e { return "{e.code}" }
+fn refusal_code(change: fn() fails error.Error | SeatsTaken) -> Text? {
+  change() catch e {
+    return match e {
+      error.Error(refusal) => "{refusal.code}"
+      SeatsTaken(_) => "seats_taken"
+    }
+  }
+
   none
 }
 

@@ -5,14 +5,12 @@ import server/http { Request, Response, SignedIn }
 import server/saved_state { Tx }
 import server/verbs { Verbs }
 import ./access
+import ./seating { SeatsTaken }
 import ./state { database, passes_seats_on, State }
 import ./timetable { ClockTime, lead_seconds, Timetable, Trip, Trips }
 
 pub fn add_routes(edit router: http.Router<Text>) {
-  router.with(passes_seats_on, group => {
-    group.with_errors(name_trips, inner => inner.write("PUT /plans/:id/timetable", set_timetable))
-  })
-
+  router.with(passes_seats_on, group => group.write("PUT /plans/:id/timetable", set_timetable))
   router.read("GET /plans/:id/timetable", show_timetable)
 }
 
@@ -21,12 +19,10 @@ pub data NewTimetable is Json { trips: Trips, drop: List<Text> = [] }
   where trips.all(trip => not drop.has(trip.name)), "can't have a name in both trips and drop"
 
 fn set_timetable(caller: SignedIn<Text>, request: Request, id: Str, new: NewTimetable) -> Response {
-  database.write(request, caller, (state, tx) => {
-    http.json_of(200, save_timetable(edit state, tx, id, new))
-  })
+  database.write(request, caller, (state, tx) => save_timetable(edit state, tx, id, new))
 }
 
-pub fn save_timetable(edit state: State, tx: Tx, id: Str, new: NewTimetable) -> TimetableView {
+pub fn save_timetable(edit state: State, tx: Tx, id: Str, new: NewTimetable) -> Response {
   plan = access.own_plan(state, tx, id)
   stops = plan.outcome().stops
   if stops.is_empty() {
@@ -34,17 +30,27 @@ pub fn save_timetable(edit state: State, tx: Tx, id: Str, new: NewTimetable) -> 
   }
 
   leads = lead_seconds(plan.map, plan.terms, stops)
-  state.seating.set_timetable(id, Timetable { trips: new.trips, leads }, new.drop)
-  timetable_view(state, id)
+  state.seating.set_timetable(id, Timetable { trips: new.trips, leads }, new.drop) catch taken {
+    return seats_taken(taken)
+  }
+
+  http.json_of(200, timetable_view(state, id))
 }
 
 data Refusal is Json { error: Text, message: Text }
 
-// Words a refusal that names trips, and leaves any other to the server.
-fn name_trips(_: Request, failure: error.Error) -> Response {
-  some((sentence, [("trips", names)])) = failure.sentence() else fail failure
-  message = sentence.replace(`{trips}`, names)
-  http.json(failure.status, json.encode(Refusal { error: failure.client_code(), message }))
+fn seats_taken(taken: SeatsTaken) -> Response {
+  match taken {
+    :too_few_seats =>
+      fail error.conflict("a trip would have fewer seats than are booked", code: "seats_taken")
+
+    // A failure's message is logged, and trips' names mustn't be. So this is a reply of our own.
+    :not_dropped(trips) => {
+      names = trips.join(" and ")
+      message = "riders are booked on {names}, which must be in either trips or drop"
+      http.json(409, json.encode(Refusal { error: "seats_taken", message }))
+    }
+  }
 }
 
 pub data PickupView { stop: Text, pickup: ClockTime }
