@@ -3,8 +3,8 @@
 import io
 import json
 import settings
-import ./plans { checked_map }
-import ./street_map { NamedMap, StreetMap }
+import ./named_map { NamedMap }
+import ./street_map { StreetMap }
 
 pub type Approval = any_map | only(maps: List<StreetMap>)
 
@@ -36,7 +36,7 @@ fn maps_in(bytes: [u8]) -> List<StreetMap> {
   }
 
   List.filled_by(listed.size, index => {
-    checked_map(listed[index]) catch e {
+    listed[index].checked() catch e {
       fail settings.invalid("APPROVED_MAPS", "the map at [{index}] isn't valid: {e}")
     }
   })

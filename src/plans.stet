@@ -9,9 +9,8 @@ import server/verbs { Verbs }
 import ./access
 import ./answers { answer }
 import ./approved_maps { Approval }
-import ./driving
+import ./named_map { NamedMap }
 import ./state { database, Plan, PlanName, State }
-import ./street_map { MapError, NamedMap, StreetMap }
 import ./terms { Terms }
 import ./views { plan_list, plan_view, PlanList, PlanView }
 
@@ -36,13 +35,13 @@ fn show(_: SignedIn<Text>, id: Str) -> PlanView { plan_view(database.state(), id
 
 fn show_map(_: SignedIn<Text>, request: Request, id: Str) -> Response {
   map = access.plan(database.state(), id).map
-  request.compute(() => http.json_of(200, map.named()))
+  request.compute(() => http.json_of(200, NamedMap.of(map)))
 }
 
 data NewPlan is Json { name: PlanName, terms: Terms, map: NamedMap }
 
 fn create(caller: SignedIn<Text>, request: Request, new: NewPlan) -> Response {
-  map = request.compute(() => answer(() => Frozen.of(checked_map(new.map))))
+  map = request.compute(() => answer(() => Frozen.of(new.map.checked())))
 
   // The id is also the riders' invitation, so it mustn't be guessable.
   id = codec.hex(Random.bytes(16))
@@ -62,33 +61,6 @@ fn create(caller: SignedIn<Text>, request: Request, new: NewPlan) -> Response {
 pub fn add_plan(edit state: State, id: Str, take plan: Plan) -> PlanView {
   state.plans.insert(id, plan)
   plan_view(state, id)
-}
-
-// A plan's map can't be changed later, so a stop that gives nobody a ride is refused now.
-pub fn checked_map(named: NamedMap) -> StreetMap {
-  map = named.numbered() catch e { fail bad_map(e) }
-  if map.possible_stops.find(map.workplace) is some(stop) {
-    fail error.bad_request("possible_stops[{stop}] is the workplace", code: "bad_map")
-  }
-
-  if driving.first_stranded_stop(map) is some(stop) {
-    fail error.bad_request(
-      "no road leads from possible_stops[{stop}] to the workplace",
-      code: "bad_map",
-    )
-  }
-
-  map
-}
-
-fn bad_map(problem: MapError) -> error.Error {
-  reason: error.Sentence = match problem {
-    :unknown_workplace => "the workplace isn't the end of any street"
-    :unknown_stop(index) => "possible_stops[{index}] isn't the end of any street"
-    :repeated_stop(index) => "possible_stops[{index}] is listed twice"
-  }
-
-  error.bad_request(reason, code: "bad_map")
 }
 
 fn delete(caller: SignedIn<Text>, request: Request, id: Str) -> Response {

@@ -2,7 +2,8 @@
 import json
 import random
 import ./home { Home }
-import ./street_map { Corner, CornerName, NamedMap, Street, StreetMap }
+import ./named_map { NamedMap }
+import ./street_map { Corner, CornerName, Street, StreetMap }
 import ./terms { Terms }
 
 // The thick streets are roads, with their driving times. The others are paths, with their walking
@@ -23,7 +24,7 @@ pub const town_json = `{"workplace":"work","possible_stops":["oak","elm","pier"]
   + `{"from":"mews","to":"elm","walk_seconds":100},`
   + `{"from":"quay","to":"pier","walk_seconds":50}]}`
 
-pub fn town() -> StreetMap { json.decode<NamedMap>(town_json).numbered() }
+pub fn town() -> StreetMap { json.decode<NamedMap>(town_json).checked() }
 
 pub fn in_town(name: Str) -> Corner { town().corners.find(name) else panic("no such corner") }
 
