@@ -4,6 +4,7 @@ import io
 import json
 import settings
 import ./named_map { NamedMap }
+import ./setting_files { read_if_set }
 import ./street_map { StreetMap }
 
 pub type Approval = any_map | only(maps: List<StreetMap>)
@@ -17,15 +18,7 @@ pub fn Approval.allows(self, map: StreetMap) -> Bool {
 }
 
 pub fn read_approval() -> Approval {
-  // `settings` takes an empty value as unset, which would let any map in after a slip in a script.
-  if Env.get("APPROVED_MAPS") is none { return :any_map }
-  file =
-    settings.path("APPROVED_MAPS") else fail settings.invalid("APPROVED_MAPS", "has to name a file")
-
-  bytes = io.read(file) catch e {
-    fail settings.invalid("APPROVED_MAPS", "the file can't be read: {e}")
-  }
-
+  bytes = read_if_set("APPROVED_MAPS", file => io.read(file)) else return :any_map
   :only(maps_in(bytes))
 }
 

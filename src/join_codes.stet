@@ -4,6 +4,7 @@ import io
 import settings
 import sha256
 import unicode
+import ./setting_files { read_if_set }
 
 const least_characters = 16
 
@@ -13,13 +14,7 @@ pub fn hash_of(code: Str) -> Text { codec.hex(sha256.sha256(code)) }
 pub type Admission = anyone | by_code(hashes: Set<Text>)
 
 pub fn read_admission() -> Admission {
-  // `settings` takes an empty value as unset, which would let anyone in after a slip in a script.
-  if Env.get("JOIN_CODES") is none { return :anyone }
-  file = settings.path("JOIN_CODES") else fail settings.invalid("JOIN_CODES", "has to name a file")
-  text = io.read_text(file) catch e {
-    fail settings.invalid("JOIN_CODES", "the file can't be read: {e}")
-  }
-
+  text = read_if_set("JOIN_CODES", file => io.read_text(file)) else return :anyone
   :by_code(hashes_in(text))
 }
 
