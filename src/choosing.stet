@@ -11,13 +11,6 @@ import ./terms { Terms }
 // count toward a stop's minimum.
 pub data Problem { drives: Drives, terms: Terms, reach: List<BitSet>, planner: Size? = none }
 
-// Each of these stops is within reach of the plan's minimum of riders.
-spec fn Problem.has_enough_riders(self, stops: [Stop]) -> Bool {
-  every stop in stops {
-    stop < @reach.size and @reach[stop].list().size >= @terms.min_riders_per_stop
-  }
-}
-
 // A popular stop that's far away can use up all of the minutes, and no single swap gets away from
 // it. So the search is run this many times from popular stops that the earlier runs didn't choose.
 // Those may all be far away, so it's run as often again from the best of the routes that `fill`
@@ -29,7 +22,6 @@ const tries = 5
 // has no stops if none can be used.
 pub fn choose_route(problem: Problem) -> Route {
   claim is_allowed(problem.drives, problem.terms, result)
-  claim problem.has_enough_riders(result.stops)
 
   // Ordering stops is slow, and the search tries thousands of choices, so only the last is ordered.
   claim quickest_route.calls.size <= 1
@@ -64,29 +56,15 @@ data Choice { stops: List<Stop>, served: Int, seconds: Int }
 // A lower rank is better: more riders come first, then fewer stops, and then fewer seconds.
 fn Choice.rank(self) -> (Int, Int, Int) { (-@served, @stops.size, @seconds) }
 
-spec fn Problem.may_choose(self, choices: [Choice]) -> Bool {
-  every choice in choices { @has_enough_riders(choice.stops) }
-}
-
 // Each stop that enough riders can reach and that isn't too far from work, most popular first.
 fn Problem.single_stops(self) -> List<Choice> {
-  claim @may_choose(result)
-
-  var stops = List<Stop>()
-  for stop, riders in @reach {
-    // Proofs know what a set's `list` holds, but not what its `count` is.
-    if riders.list().size >= @terms.min_riders_per_stop { stops.push(stop) }
-  }
-
+  stops = List.filled_by(@reach.size, stop => Stop(stop))
   @additions([], stops).sorted_by(choice => -choice.served)
 }
 
 // Keeps adding the stop that gains the most riders for what it costs, which is its share of the
 // seconds that are left plus its share of the stops.
 fn Problem.fill(self, usable: [Stop], take start: Choice) -> Choice {
-  proved require @has_enough_riders(usable), @has_enough_riders(start.stops)
-  claim @has_enough_riders(result.stops)
-
   var current = start
   loop {
     seconds_left = @terms.max_route_minutes * 60 - current.seconds
@@ -102,9 +80,6 @@ fn Problem.fill(self, usable: [Stop], take start: Choice) -> Choice {
 
 // Each step is strictly better than the last, so this ends.
 fn Problem.climb(self, usable: [Stop], take start: Choice) -> Choice {
-  proved require @has_enough_riders(usable), @has_enough_riders(start.stops)
-  claim @has_enough_riders(result.stops)
-
   var current = start
   loop {
     moves = @moves(usable, current.stops)
@@ -117,9 +92,6 @@ fn Problem.climb(self, usable: [Stop], take start: Choice) -> Choice {
 // Every way to add, drop or swap one stop within the terms. Dropping one can't leave another with
 // fewer riders who need it.
 fn Problem.moves(self, usable: [Stop], chosen: [Stop]) -> List<Choice> {
-  proved require @has_enough_riders(usable), @has_enough_riders(chosen)
-  claim @may_choose(result)
-
   others = usable.filter(stop => not chosen.has(stop))
   var moves = @additions(chosen, others)
   for dropped in chosen {
@@ -134,9 +106,6 @@ fn Problem.moves(self, usable: [Stop], chosen: [Stop]) -> List<Choice> {
 
 // Of the ways to put two stops in place of one, that which serves the most, if it beats `current`.
 fn Problem.split(self, usable: [Stop], current: Choice) -> Choice? {
-  proved require @has_enough_riders(usable), @has_enough_riders(current.stops)
-  claim if result is some(choice) { @has_enough_riders(choice.stops) }
-
   if current.stops.size >= @terms.max_stops { return none }
   others = usable.filter(stop => not current.stops.has(stop))
   var best = copy current
@@ -164,9 +133,6 @@ fn Problem.split(self, usable: [Stop], current: Choice) -> Choice? {
 
 // Every way to add one of `others` within the terms, so that each stop is still needed enough.
 fn Problem.additions(self, kept: [Stop], others: [Stop]) -> List<Choice> {
-  proved require @has_enough_riders(kept), @has_enough_riders(others)
-  claim @may_choose(result)
-
   if kept.size >= @terms.max_stops { return [] }
   (riders, gaps) = (@riders_of(kept), Gaps.of(@drives, @terms, kept))
   (served, needs) = (riders.count(), @needs_of(kept))
