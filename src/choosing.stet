@@ -26,25 +26,26 @@ pub fn choose_route(problem: Problem) -> Route {
   // Ordering stops is slow, and the search tries thousands of choices, so only the last is ordered.
   claim quickest_route.calls.size <= 1
 
-  starts = problem.single_stops()
-  usable = starts.map(start => start.stops[0])
-  var best = Choice { stops: [], served: 0, seconds: 0 }, untried = copy starts
+  singles = problem.single_stops()
+  search = Search { problem, usable: singles.map(single => single.stop) }
+  var best = Choice { stops: [], served: 0, seconds: 0 }, untried = copy singles
   for _ in 0..tries {
-    first = copy (untried.first() else break)
-    found = problem.climb(usable, first)
-    untried.retain(start => start != first and not found.stops.has(start.stops[0]))
+    first = untried.first() else break
+    found = search.climb(first.made_to([]))
+    untried.retain(single => single != first and not found.stops.has(single.stop))
     if found.rank() < best.rank() { best = found }
   }
 
-  var filled = starts.map(start => problem.fill(usable, start)).sorted_by(choice => choice.rank())
+  var filled =
+    singles.map(single => search.fill(single.made_to([]))).sorted_by(choice => choice.rank())
   filled.dedup_by(choice => choice.rank())
   for start in filled.first_items(tries) {
-    found = problem.climb(usable, start)
+    found = search.climb(start)
     if found.rank() < best.rank() { best = found }
   }
 
   // There are far more splits than single moves, so they're tried only on the best of the runs.
-  while problem.split(usable, best) is some(better) { best = problem.climb(usable, better) }
+  while search.split(best) is some(better) { best = search.climb(better) }
 
   quickest_route(problem.drives, problem.terms, best.stops) else panic("the choice was timed")
 }
@@ -56,33 +57,39 @@ data Choice { stops: List<Stop>, served: Int, seconds: Int }
 // A lower rank is better: more riders come first, then fewer stops, and then fewer seconds.
 fn Choice.rank(self) -> (Int, Int, Int) { (-@served, @stops.size, @seconds) }
 
-// Each stop that enough riders can reach and that isn't too far from work, most popular first.
-fn Problem.single_stops(self) -> List<Choice> {
-  stops = List.filled_by(@reach.size, stop => Stop(stop))
-  @additions([], stops).sorted_by(choice => -choice.served)
+// ## Improving a choice
+
+// `usable` is the stops that could be a route's only one, most popular first. No other can be in a
+// route at all.
+data Search { problem: read Problem, usable: List<Stop> }
+
+fn Search.unchosen(self, chosen: [Stop]) -> List<Stop> {
+  @usable.filter(stop => not chosen.has(stop))
 }
 
 // Keeps adding the stop that gains the most riders for what it costs, which is its share of the
 // seconds that are left plus its share of the stops.
-fn Problem.fill(self, usable: [Stop], take start: Choice) -> Choice {
+fn Search.fill(self, take start: Choice) -> Choice {
   var current = start
   loop {
-    seconds_left = @terms.max_route_minutes * 60 - current.seconds
-    stops_left = @terms.max_stops - current.stops.size
-    others = usable.filter(stop => not current.stops.has(stop))
-    gains = @additions(current.stops, others).filter(next => next.served > current.served)
-    current = gains.max_by(next => {
+    seconds_left = @problem.terms.max_route_minutes * 60 - current.seconds
+    stops_left = @problem.terms.max_stops - current.stops.size
+    additions = @problem.additions(current.stops, @unchosen(current.stops))
+    gains = additions.filter(next => next.served > current.served)
+    best = gains.max_by(next => {
       cost = F64(next.seconds - current.seconds) / F64(seconds_left + 1) + 1.0 / F64(stops_left)
       F64(next.served - current.served) / cost
     }) else return current
+
+    current = best.made_to(current.stops)
   }
 }
 
 // Each step is strictly better than the last, so this ends.
-fn Problem.climb(self, usable: [Stop], take start: Choice) -> Choice {
+fn Search.climb(self, take start: Choice) -> Choice {
   var current = start
   loop {
-    moves = @moves(usable, current.stops)
+    moves = @moves(current.stops)
     best = moves.min_by(move => move.rank()) else return current
     if best.rank() >= current.rank() { return current }
     current = best
@@ -91,39 +98,40 @@ fn Problem.climb(self, usable: [Stop], take start: Choice) -> Choice {
 
 // Every way to add, drop or swap one stop within the terms. Dropping one can't leave another with
 // fewer riders who need it.
-fn Problem.moves(self, usable: [Stop], chosen: [Stop]) -> List<Choice> {
-  others = usable.filter(stop => not chosen.has(stop))
-  var moves = @additions(chosen, others)
+fn Search.moves(self, chosen: [Stop]) -> List<Choice> {
+  others = @unchosen(chosen)
+  var moves = @problem.additions(chosen, others).map(addition => addition.made_to(chosen))
   for dropped in chosen {
     kept = chosen.filter(stop => stop != dropped)
-    moves.append(@additions(kept, others))
-    seconds = Gaps.of(@drives, @terms, kept).seconds() else continue
-    moves.push(Choice { served: @riders_of(kept).count(), stops: kept, seconds })
+    for addition in @problem.additions(kept, others) { moves.push(addition.made_to(kept)) }
+    seconds = Gaps.of(@problem.drives, @problem.terms, kept).seconds() else continue
+    moves.push(Choice { served: @problem.riders_of(kept).count(), stops: kept, seconds })
   }
 
   moves
 }
 
 // Of the ways to put two stops in place of one, that which serves the most, if it beats `current`.
-fn Problem.split(self, usable: [Stop], current: Choice) -> Choice? {
-  if current.stops.size >= @terms.max_stops { return none }
-  others = usable.filter(stop => not current.stops.has(stop))
+fn Search.split(self, current: Choice) -> Choice? {
+  if current.stops.size >= @problem.terms.max_stops { return none }
+  others = @unchosen(current.stops)
   var best = copy current
   for dropped in current.stops {
     kept = current.stops.filter(stop => stop != dropped)
-    served_by_kept = @riders_of(kept).count()
+    served_by_kept = @problem.riders_of(kept).count()
 
     // Drives are the quickest, so two stops can be added only if each can be alone.
-    singles = @additions(kept, others).sorted_by(single => -single.served)
+    singles = @problem.additions(kept, others).sorted_by(single => -single.served)
     for i, first in singles {
       // Timing is slow, and a second stop gains no more than it would alone.
       partners = singles[i + 1..]
         .filter(second => first.served + second.served - served_by_kept > best.served)
-        .map(second => second.stops[kept.size])
+        .map(second => second.stop)
 
       if partners.is_empty() { break }
-      for pair in @additions(first.stops, partners) {
-        if pair.served > best.served { best = pair }
+      with_first = first.made_to(kept).stops
+      for second in @problem.additions(with_first, partners) {
+        if second.served > best.served { best = second.made_to(with_first) }
       }
     }
   }
@@ -131,8 +139,23 @@ fn Problem.split(self, usable: [Stop], current: Choice) -> Choice? {
   if best.served > current.served { best } else { none }
 }
 
+// ## Adding one stop
+
+// A stop that can be added to some others, with the riders and the seconds of them all together.
+data Addition { stop: Stop, served: Int, seconds: Int }
+
+fn Addition.made_to(self, kept: [Stop]) -> Choice {
+  Choice { stops: kept + [@stop], served: @served, seconds: @seconds }
+}
+
+// Each stop that enough riders can reach and that isn't too far from work, most popular first.
+fn Problem.single_stops(self) -> List<Addition> {
+  stops = List.filled_by(@reach.size, stop => Stop(stop))
+  @additions([], stops).sorted_by(single => -single.served)
+}
+
 // Every way to add one of `others` within the terms, so that each stop is still needed enough.
-fn Problem.additions(self, kept: [Stop], others: [Stop]) -> List<Choice> {
+fn Problem.additions(self, kept: [Stop], others: [Stop]) -> List<Addition> {
   if kept.size >= @terms.max_stops { return [] }
   (riders, gaps) = (@riders_of(kept), Gaps.of(@drives, @terms, kept))
   (served, needs) = (riders.count(), @needs_of(kept))
@@ -140,7 +163,7 @@ fn Problem.additions(self, kept: [Stop], others: [Stop]) -> List<Choice> {
     seconds = try gaps.seconds_with(stop)
     if not needs.allow(@reach[stop], @terms.min_riders_per_stop) { return none }
     gained = @reach[stop].count() - @reach[stop].count_shared(riders)
-    Choice { stops: kept + [stop], served: served + gained, seconds }
+    Addition { stop, served: served + gained, seconds }
   })
 }
 
