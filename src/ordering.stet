@@ -56,24 +56,42 @@ fn drive_from(drives: Drives, stops: [Stop], from: Size, to: Stop) -> Int {
   if from == stops.size { 0 } else { drives.between[stops[from]][to] else too_long }
 }
 
+// ## Tables of times
+// With n stops, each row of a table has a time for each of the positions 0 to n.
+
+type Times { width: Size, cells: List<Int> }
+
+// Every time starts as `too_long`.
+fn Times.new(rows: Size, n: Size) -> Times {
+  Times { width: n + 1, cells: List.filled(rows * (n + 1), too_long) }
+}
+
+fn Times.at(self, row: Int, position: Size) -> edit Int { @cells[row * @width + position] }
+
+// ## The quickest order
+
 // This is Held and Karp's method, for the places 0 to n - 1 and an end, which is n. A set of places
-// is a number with a bit for each. The result's `[set * (n + 1) + first]` is the least time from
-// `first`, through the rest of `set`, to the end. The empty set's `first` is the end itself.
-fn least_times(n: Size, leg: fn(Size, Size) -> Int) -> List<Int> {
+// is a number with a bit for each. The result's `at(set, first)` is the least time from `first`,
+// through the rest of `set`, to the end. The empty set's `first` is the end itself.
+fn least_times(n: Size, leg: fn(Size, Size) -> Int) -> Times {
   require n <= most_stops
 
-  legs = List.filled_by((n + 1) * n, i => leg(i % n, i / n))
-  var least = List.filled((n + 1) << n, too_long)
-  least[n] = 0
+  var legs = Times(rows: n, n)
+  for from in 0..n {
+    for to in 0..=n { legs.at(from, to) = leg(from, to) }
+  }
+
+  var least = Times(rows: 1 << n, n)
+  least.at(0, n) = 0
   for set in 1..1 << n {
     for first in firsts_of(set, n) {
       rest = set - (1 << first)
       var time = too_long
       for next in firsts_of(rest, n) {
-        time = min(time, legs[next * n + first] + least[rest * (n + 1) + next])
+        time = min(time, legs.at(first, next) + least.at(rest, next))
       }
 
-      least[set * (n + 1) + first] = time
+      least.at(set, first) = time
     }
   }
 
@@ -97,7 +115,7 @@ Firsts is Iterator {
   }
 }
 
-fn times_to_work(drives: Drives, stops: [Stop]) -> List<Int> {
+fn times_to_work(drives: Drives, stops: [Stop]) -> Times {
   least_times(stops.size, (from, to) => drive_to(drives, stops[from], stops, to))
 }
 
@@ -113,7 +131,7 @@ fn quickest_order(drives: Drives, stops: [Stop]) -> List<Stop>? {
   var order = List<Stop>(), left = (1 << n) - 1, previous = n
   for _ in 0..n {
     times = List.filled_by(n, next => {
-      drive_from(drives, stops, previous, stops[next]) + least[left * (n + 1) + next]
+      drive_from(drives, stops, previous, stops[next]) + least.at(left, next)
     })
 
     next = times.find_min_by(time => time) else panic("there's at least one stop")
@@ -130,9 +148,9 @@ fn quickest_order(drives: Drives, stops: [Stop]) -> List<Stop>? {
 // Ordering twelve stops takes over 100,000 steps, and a search has thousands of swaps to time.
 // This does that work once for the stops that they share, and then each takes about 150.
 
-// `around[before * (n + 1) + after]` is the least drive through all n `stops`, without the leg from
+// `around.at(before, after)` is the least drive through all n `stops`, without the leg from
 // the position `before` to `after`. That's the gap into which another stop could go.
-pub type Gaps { drives: read Drives, terms: Terms, stops: [Stop], around: List<Int> }
+pub type Gaps { drives: read Drives, terms: Terms, stops: [Stop], around: Times }
 
 pub fn Gaps.of(drives: Drives, terms: Terms, stops: [Stop]) -> Gaps {
   require stops.size < terms.max_stops
@@ -140,14 +158,14 @@ pub fn Gaps.of(drives: Drives, terms: Terms, stops: [Stop]) -> Gaps {
   n = stops.size
   from_start = least_times(n, (to, from) => drive_from(drives, stops, from, stops[to]))
   to_work = times_to_work(drives, stops)
-  var around = List.filled((n + 1) * (n + 1), too_long)
+  var around = Times(rows: n + 1, n)
   for earlier in 0..1 << n {
     later = (1 << n) - 1 - earlier
     for before in firsts_of(earlier, n) {
-      so_far = from_start[earlier * (n + 1) + before]
+      so_far = from_start.at(earlier, before)
       for after in firsts_of(later, n) {
-        at = before * (n + 1) + after
-        around[at] = min(around[at], so_far + to_work[later * (n + 1) + after])
+        edit least = around.at(before, after)
+        least = min(least, so_far + to_work.at(later, after))
       }
     }
   }
@@ -158,7 +176,11 @@ pub fn Gaps.of(drives: Drives, terms: Terms, stops: [Stop]) -> Gaps {
 // The seconds of the quickest route through the stops, or none if it isn't within the terms.
 pub fn Gaps.seconds(self) -> Int? {
   n = @stops.size
-  with_waits(@terms, n, @around[n * (n + 1)..].min() else panic("there's a gap at the start"))
+
+  // Leaving out the leg from the start, which is position n, leaves out nothing.
+  var least = too_long
+  for first in 0..=n { least = min(least, @around.at(n, first)) }
+  with_waits(@terms, n, least)
 }
 
 // The same with one more stop.
@@ -169,7 +191,7 @@ pub fn Gaps.seconds_with(self, added: Stop) -> Int? {
   for before in 0..=n {
     inward = drive_from(@drives, @stops, before, added)
     for after, drive in onward {
-      least = min(least, @around[before * (n + 1) + after] + inward + drive)
+      least = min(least, @around.at(before, after) + inward + drive)
     }
   }
 
