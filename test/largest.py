@@ -3,72 +3,15 @@
 
 The argument is the number of riders. slow/full_plan.sh runs a full plan, which takes over a minute.
 """
-import http.client
-import json
-import os
 import random
-import subprocess
 import sys
-import threading
-import time
-from concurrent.futures import ThreadPoolExecutor
+
+sys.dont_write_bytecode = True
+from harness import (SIDE, call, closed_plan, corner, homes_at_stops, in_parallel, largest_map, timed,
+                     with_members)
 
 RIDERS = int(sys.argv[1]) if len(sys.argv) > 1 else 1_000
-MOST_SECONDS_TO_CLOSE = 30  # This leaves room for a slow machine.
-SIDE = 158  # A grid of this size has 49,612 streets.
 rng = random.Random(1)
-this_thread = threading.local()  # Each thread keeps its connections open.
-
-
-def call(status, method, path, token=None, body=None, source="127.0.0.1", indent=None):
-    connections = vars(this_thread)
-    if source not in connections:
-        connections[source] = http.client.HTTPConnection(
-            "127.0.0.1", int(os.environ["PORT"]), timeout=120, source_address=(source, 0))
-    connection = connections[source]
-    headers = {"content-type": "application/json"}
-    if token:
-        headers["authorization"] = f"Bearer {token}"
-    connection.request(method, path, body and json.dumps(body, indent=indent), headers)
-    response = connection.getresponse()
-    text = response.read()
-    assert response.status == status, (method, path, response.status, text[:200])
-    return json.loads(text) if text else None
-
-
-def timed(what, work):
-    start = time.monotonic()
-    result = work()
-    print(f"{what}: {time.monotonic() - start:.2f} s", flush=True)
-    return result
-
-
-def in_parallel(work, items):
-    with ThreadPoolExecutor(4) as pool:
-        return list(pool.map(work, items))
-
-
-def sign_up(number):
-    # Sign-ups are limited for each address, so every 500 come from another loopback address.
-    login = {"name": f"member{number}", "password": "a long password"}
-    return call(200, "POST", "/join", body=login, source=f"127.0.0.{1 + number // 500}")["token"]
-
-
-def corner(x, y):
-    return f"{x},{y}".rjust(100, "-")
-
-
-def largest_map():
-    grid = [(x, y) for x in range(SIDE) for y in range(SIDE)]
-    ends = [(corner(x, y), corner(x + dx, y + dy)) for x, y in grid for dx, dy in [(1, 0), (0, 1)]
-            if x + dx < SIDE and y + dy < SIDE]
-    ends += rng.sample(ends, 50_000 - len(ends))
-    streets = [{"from": a, "to": b, "walk_seconds": rng.randint(40, 80),
-                "drive_seconds": rng.randint(5, 15), "stairs": rng.random() < 0.1, "one_way": False}
-               for a, b in ends]
-    workplace = grid.pop(grid.index((SIDE // 2, SIDE // 2)))
-    stops = [corner(x, y) for x, y in rng.sample(grid, 500)]
-    return {"workplace": corner(*workplace), "possible_stops": stops, "streets": streets}
 
 
 def scattered_homes(riders, max_walk):
@@ -77,33 +20,13 @@ def scattered_homes(riders, max_walk):
                     "avoid_stairs": rng.random() < 0.2} for rider in riders}
 
 
-def homes_at_stops(riders, stops):
-    return {rider: {"corner": stops[i % len(stops)], "max_walk_seconds": 0, "avoid_stairs": False}
-            for i, rider in enumerate(riders)}
-
-
 def try_plan(title, planner, street_map, minutes, homes, minimum=2):
     print(f"-- {title}")
     riders = list(homes)
     terms = {"max_stops": 12, "max_route_minutes": minutes, "min_riders_per_stop": minimum}
-    body = {"name": "Largest", "terms": terms, "map": street_map}
-    plan = "/plans/" + timed("create", lambda: call(201, "POST", "/plans", planner, body))["id"]
+    plan, view = closed_plan(planner, street_map, terms, homes)
     assert timed("map", lambda: call(200, "GET", plan + "/map", riders[0])) == street_map
 
-    timed("homes", lambda: in_parallel(
-        lambda rider: call(204, "PUT", plan + "/home", rider, homes[rider]), riders))
-
-    def close():
-        call(202, "POST", plan + "/close", planner)
-        deadline = time.monotonic() + MOST_SECONDS_TO_CLOSE
-        while time.monotonic() < deadline:
-            view = call(200, "GET", plan, planner)
-            if view["status"] == "closed":
-                return view
-            time.sleep(0.1)
-        sys.exit("the plan didn't close in time")
-
-    view = timed("close", close)
     route = view["route"]
     print(f"{len(route['stops'])} stops in {route['seconds']} s serve {view['served']}")
     assert 0 < len(route["stops"]) <= 12 and route["seconds"] <= minutes * 60
@@ -152,24 +75,12 @@ def try_spelling(planner, letter, indent):
     call(204, "DELETE", plan, planner)
 
 
-def with_members(work, rider_count=RIDERS):
-    """Starts the server, and passes `work` the tokens of a planner and the riders."""
-    server = subprocess.Popen([os.environ["PROGRAM"]], stdout=subprocess.PIPE)
-    try:
-        assert server.stdout.readline(), "the server didn't start"
-        planner, *riders = timed("sign up", lambda: in_parallel(sign_up, range(rider_count + 1)))
-        work(planner, riders)
-    finally:
-        server.kill()
-        server.wait()
-
-
 def try_plans(planner, riders):
     # There's a letter of each size in UTF-8, and one that JSON always escapes.
     timed("spellings", lambda: [try_spelling(planner, letter, indent)
                                 for letter in 'aж町𠮷"' for indent in [None, 4]])
 
-    street_map = largest_map()
+    street_map = largest_map(rng)
 
     try_plan("tight minutes", planner, street_map, 70, scattered_homes(riders, 1_200))
     try_plan("the longest walks", planner, street_map, 1_440, scattered_homes(riders, 7_200))
@@ -191,5 +102,4 @@ def try_plans(planner, riders):
     try_spokes(planner, riders, 500, 21)
 
 
-if __name__ == "__main__":
-    with_members(try_plans)
+with_members(try_plans, RIDERS)

@@ -2,12 +2,13 @@
 """Approves several of the largest maps, which differ only in their last street, and plans on them."""
 import json
 import os
+import random
 import sys
 
 sys.dont_write_bytecode = True
-from largest import call, largest_map, timed, with_members
+from harness import call, largest_map, timed, with_members
 
-street_map = largest_map()
+street_map = largest_map(random.Random(1))
 
 
 def variant(seconds):

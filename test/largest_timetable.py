@@ -1,14 +1,17 @@
 #!/usr/bin/env python3
 """Books every rider on the largest map and timetable, and times the calls that move the most seats.
 
-The argument is the number of riders, as for largest.py.
+The argument is the number of riders. slow/full_plan.sh runs a full plan.
 """
+import random
 import sys
 import time
 
 sys.dont_write_bytecode = True
-from largest import (RIDERS, call, corner, homes_at_stops, in_parallel, largest_map, timed,
+from harness import (call, closed_plan, corner, homes_at_stops, in_parallel, largest_map, timed,
                      with_members)
+
+RIDERS = int(sys.argv[1]) if len(sys.argv) > 1 else 1_000
 
 # A full plan is run alone. A smaller one shares the machine with the other scripts.
 MOST_SECONDS = 1 if RIDERS == 10_000 else 10
@@ -23,27 +26,12 @@ def quick_call(what, *request):
     return reply
 
 
-def closed_plan(planner, riders):
-    street_map = largest_map()
-    terms = {"max_stops": 12, "max_route_minutes": 1_440}
-    body = {"name": "Largest", "terms": terms, "map": street_map}
-    plan = "/plans/" + call(201, "POST", "/plans", planner, body)["id"]
-    homes = homes_at_stops(riders, street_map["possible_stops"][:12])
-    in_parallel(lambda rider: call(204, "PUT", plan + "/home", rider, homes[rider]), riders)
-
-    call(202, "POST", plan + "/close", planner)
-    for _ in range(600):
-        view = call(200, "GET", plan, planner)
-        if view["status"] == "closed":
-            assert len(view["route"]["stops"]) == 12 and view["served"] == len(riders)
-            return plan
-        time.sleep(0.1)
-    sys.exit("the plan didn't close in time")
-
-
 def try_timetable(planner, riders):
-    plan = closed_plan(planner, riders)
-    closed = call(200, "GET", plan, planner)
+    street_map = largest_map(random.Random(1))
+    terms = {"max_stops": 12, "max_route_minutes": 1_440}
+    homes = homes_at_stops(riders, street_map["possible_stops"][:12])
+    plan, closed = closed_plan(planner, street_map, terms, homes)
+    assert len(closed["route"]["stops"]) == 12 and closed["served"] == len(riders)
 
     def set_seats(seats):
         trips = [{"name": name, "arrive": "08:00", "seats": n} for name, n in zip(NAMES, seats)]
@@ -99,4 +87,4 @@ def try_timetable(planner, riders):
     assert max(slowest.values()) < MOST_SECONDS
 
 
-with_members(try_timetable)
+with_members(try_timetable, RIDERS)
